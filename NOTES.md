@@ -1,0 +1,15 @@
+# Notes
+
+## Open questions
+- **May a kind be independent of itself?** The textbook says no, and SPEC.md doesn't say. Here it may, since "reads swap with reads" is what many users will declare first. Two such actions, even equal ones, can then share a round. A kind that isn't declared so depends on itself.
+- **What extends two histories that conflict?** Nothing does, as when one begins with `a`, the other with `b`, and those can't swap. The answer is then none.
+- **In what order are a round's actions?** SPEC.md asks for a canonical form, and gives no order. Here they're sorted, by their own order or by a key that the caller gives.
+
+## Rules that must always hold
+1. Two traces are equal exactly when swaps of independent neighbors turn one sequence into the other.
+2. Each action goes in the earliest round that its dependencies allow, and never shares a round with one that it depends on.
+3. Equal traces have the same rounds, and running the rounds gives the same trace again, with nothing lost or added.
+4. A prefix can be removed exactly when some reordering begins with it, and putting it back restores an equal trace.
+5. The common prefix begins both traces, and whatever else begins both begins it too.
+6. The common extension is found whenever any history extends both traces, and it begins every such history.
+7. No answer depends on which of a trace's orders it was made from.
