@@ -1,0 +1,62 @@
+part of traces
+
+// Says which actions can swap places when they're adjacent. Each action has a kind, and the kinds
+// decide. Calls take time in proportion to the number of different kinds in a trace, so leave out
+// of a kind whatever doesn't affect swapping, such as an amount or a timestamp.
+pub type Independence<Action: Key + Copy + Owned, Kind: Key + Copy + Owned> {
+  kind_of: fn(Action) -> Kind,
+  rule: fn(Kind, Kind) -> Bool,
+}
+
+Independence is Equal
+
+// Declares that the kinds in each pair are independent, in either order, and that no others are.
+// To let two actions of one kind swap, pair that kind with itself.
+pub fn Independence.of_pairs(
+  take kind_of: fn(Action) -> Kind,
+  pairs: [(Kind, Kind)],
+) -> Independence<Action, Kind> {
+  claim every a: Action {
+    every b: Action {
+      result.can_swap(a, b)
+        == (pairs.has((kind_of(a), kind_of(b))) or pairs.has((kind_of(b), kind_of(a))))
+    }
+  }
+
+  var listed = Set<(Kind, Kind)>()
+  for (a, b) in pairs {
+    listed.add((a, b))
+    listed.add((b, a))
+  }
+
+  Independence { kind_of, rule: is_listed(Frozen.of(listed), _, _) }
+}
+
+// Declares that two kinds are independent if the rule holds of them in both orders. So a one-sided
+// rule, such as "the first writes nothing that the second uses", is safe.
+pub fn Independence.of_rule(
+  take kind_of: fn(Action) -> Kind,
+  take rule: fn(Kind, Kind) -> Bool,
+) -> Independence<Action, Kind> {
+  claim every a: Action {
+    every b: Action {
+      result.can_swap(a, b) == (rule(kind_of(a), kind_of(b)) and rule(kind_of(b), kind_of(a)))
+    }
+  }
+
+  Independence { kind_of, rule }
+}
+
+// Pass this as `kind_of` when each action is a kind of its own.
+pub fn itself<Action: Copy + Owned>(action: Action) -> Action { action }
+
+// Whether two actions can swap places when they're adjacent.
+pub fn Independence.can_swap(self, a: Action, b: Action) -> Bool {
+  @are_independent(@kind_of(a), @kind_of(b))
+}
+
+fn Independence.are_independent(self, a: Kind, b: Kind) -> Bool { @rule(a, b) and @rule(b, a) }
+
+fn is_listed<Kind: Key + Copy + Owned>(pairs: Frozen<Set<(Kind, Kind)>>, a: Kind, b: Kind) -> Bool {
+  pairs.has((a, b))
+}
