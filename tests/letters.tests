@@ -1,0 +1,13 @@
+// Traces for examples that are written by hand.
+import traces { Independence, Trace, itself }
+
+// Here b can swap with a and with c, and r with itself. Nothing else can swap.
+pub fn letters(text: Str) -> Trace<Char, Char> {
+  pairs = [('a', 'b'), ('b', 'c'), ('r', 'r')]
+  Independence<Char, Char>.of_pairs(itself, pairs).trace(text.char_list())
+}
+
+// Here nothing can swap.
+pub fn strict_letters(text: Str) -> Trace<Char, Char> {
+  Independence<Char, Char>.of_pairs(itself, []).trace(text.char_list())
+}

@@ -1,0 +1,60 @@
+// A slow model that's written from the spec's words. It lists every order that swaps can reach.
+// Only `World.trace` calls the package.
+import traces { Independence, Trace }
+
+// There are four actions and three kinds, so that two different actions, 0 and 3, share a kind.
+pub type Action = Int where 0 <= it <= 3
+pub type Sequence = List<Action> where it.size <= 7
+
+// Each of the six pairs of kinds has a bit, which says whether it's independent.
+pub type PairBits = Int where 0 <= it < 64
+pub data World { pair_bits: PairBits }
+
+const all_pairs: List<(Int, Int)> = [(0, 0), (0, 1), (0, 2), (1, 1), (1, 2), (2, 2)]
+
+fn kind_of(action: Action) -> Int { action % 3 }
+
+fn World.pairs(self) -> List<(Int, Int)> {
+  var pairs = List<(Int, Int)>()
+  for bit, pair in all_pairs {
+    if (@pair_bits >> bit) & 1 == 1 { pairs.push(pair) }
+  }
+
+  pairs
+}
+
+pub fn World.trace(self, sequence: [Action]) -> Trace<Action, Int> {
+  Independence<Action, Int>.of_pairs(kind_of, @pairs()).trace(sequence)
+}
+
+pub fn World.can_swap(self, a: Action, b: Action) -> Bool {
+  @pairs().has((min(kind_of(a), kind_of(b)), max(kind_of(a), kind_of(b))))
+}
+
+// Every sequence that swaps of independent neighbors can turn this one into.
+pub fn World.orders(self, sequence: [Action]) -> Set<List<Action>> {
+  var orders = Set<List<Action>>(), waiting: List<List<Action>> = [copy sequence]
+  while waiting.pop() is some(order) {
+    if orders.has(order) { continue }
+    orders.add(order)
+    for at in 1..order.size {
+      if not @can_swap(order[at - 1], order[at]) { continue }
+      var swapped = copy order
+      swapped.swap(at - 1, at)
+      waiting.push(swapped)
+    }
+  }
+
+  orders
+}
+
+// Every sequence of at most this many actions.
+pub fn all_sequences(max_size: Size) -> List<List<Action>> {
+  var sequences: List<List<Action>> = [[]]
+  if max_size == 0 { return sequences }
+  for shorter in all_sequences(max_size - 1) {
+    for action in 0..=3 { sequences.push(shorter + [Action(action)]) }
+  }
+
+  sequences
+}
