@@ -41,3 +41,35 @@ pub fn Trace.concat(self, next: Trace<Action, Kind>) -> Trace<Action, Kind> {
 
   @independence.trace(@sequence + next.sequence)
 }
+
+// Whether this trace is `prefix` followed by something, which may be empty.
+pub fn Trace.starts_with(self, prefix: Trace<Action, Kind>) -> Bool {
+  require @independence == prefix.independence
+
+  @strip_prefix(prefix) is not none
+}
+
+// Returns what follows a prefix, or none if this trace doesn't start with it.
+pub fn Trace.strip_prefix(self, prefix: Trace<Action, Kind>) -> Trace<Action, Kind>? {
+  require @independence == prefix.independence
+
+  overlap = @independence.overlap(prefix.sequence, @sequence)
+  if not overlap.left_rest.is_empty() { return none }
+  @independence.trace(overlap.right_rest)
+}
+
+// Returns the greatest trace that both start with.
+pub fn Trace.common_prefix(self, other: Trace<Action, Kind>) -> Trace<Action, Kind> {
+  require @independence == other.independence
+
+  @independence.trace(@independence.overlap(@sequence, other.sequence).shared)
+}
+
+// Returns the shortest trace that starts with both, or none if they conflict and no trace does.
+pub fn Trace.common_extension(self, other: Trace<Action, Kind>) -> Trace<Action, Kind>? {
+  require @independence == other.independence
+
+  overlap = @independence.overlap(@sequence, other.sequence)
+  if not @independence.can_all_swap(overlap.left_rest, overlap.right_rest) { return none }
+  @independence.trace(@sequence + overlap.right_rest)
+}

@@ -55,6 +55,17 @@ pub fn Independence.can_swap(self, a: Action, b: Action) -> Bool {
   @are_independent(@kind_of(a), @kind_of(b))
 }
 
+// Whether each action on the left can swap with each on the right.
+fn Independence.can_all_swap(self, left: [Action], right: [Action]) -> Bool {
+  left_kinds = Set.of(@kinds_of(left))
+  right_kinds = Set.of(@kinds_of(right))
+  left_kinds.all(a => right_kinds.all(b => @are_independent(a, b)))
+}
+
+fn Independence.kinds_of(self, actions: [Action]) -> List<Kind> {
+  actions.map(action => @kind_of(action))
+}
+
 fn Independence.are_independent(self, a: Kind, b: Kind) -> Bool { @rule(a, b) and @rule(b, a) }
 
 fn is_listed<Kind: Key + Copy + Owned>(pairs: Frozen<Set<(Kind, Kind)>>, a: Kind, b: Kind) -> Bool {

@@ -28,7 +28,7 @@ fn Remainder.new(
 
   Remainder {
     sequence,
-    kinds: sequence.map(action => independence.kind_of(action)),
+    kinds: independence.kinds_of(sequence),
     is_removed: List.filled(sequence.size, false),
     first_copy,
     next_copy,

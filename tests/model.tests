@@ -48,6 +48,16 @@ pub fn World.orders(self, sequence: [Action]) -> Set<List<Action>> {
   orders
 }
 
+// Every sequence that some order of this one begins with.
+pub fn World.prefixes(self, sequence: [Action]) -> Set<List<Action>> {
+  var prefixes = Set<List<Action>>()
+  for order in @orders(sequence) {
+    for size in 0..=order.size { prefixes.add(copy order[..size]) }
+  }
+
+  prefixes
+}
+
 // Every sequence of at most this many actions.
 pub fn all_sequences(max_size: Size) -> List<List<Action>> {
   var sequences: List<List<Action>> = [[]]
