@@ -5,7 +5,7 @@
 
 pub module
 
-part src/independence, src/overlap, src/remainder
+part src/independence, src/overlap, src/remainder, src/rounds
 
 // A sequence of actions, up to swaps of independent neighbors. It keeps just one of its orders,
 // which callers aren't shown.
@@ -72,4 +72,36 @@ pub fn Trace.common_extension(self, other: Trace<Action, Kind>) -> Trace<Action,
   overlap = @independence.overlap(@sequence, other.sequence)
   if not @independence.can_all_swap(overlap.left_rest, overlap.right_rest) { return none }
   @independence.trace(@sequence + overlap.right_rest)
+}
+
+// Groups the actions into rounds that can each run together, with every action as early as its
+// dependencies allow. Each round is sorted, so this is a canonical form (Foata's normal form).
+pub fn Trace.rounds<Action: Key + Copy + Owned + Ordered, Kind: Key + Copy + Owned>(
+  self,
+) -> List<List<Action>> {
+  @rounds_by(itself)
+}
+
+// Like `rounds`, for actions that have no order of their own, such as variants. It's canonical only
+// if different actions have different keys, since those that tie may come in either order.
+pub fn Trace.rounds_by<Action: Key + Copy + Owned, Kind: Key + Copy + Owned, SortKey: Ordered>(
+  self,
+  key: fn(Action) -> SortKey,
+) -> List<List<Action>> {
+  @independence.schedule(@sequence).map(round => round.sorted_by(key))
+}
+
+// Returns the actions of `rounds` in one list. Use it as a trace's key in a Map or a Set.
+pub fn Trace.actions<Action: Key + Copy + Owned + Ordered, Kind: Key + Copy + Owned>(
+  self,
+) -> List<Action> {
+  @rounds().flat_map(round => round)
+}
+
+// Returns the actions of `rounds_by` in one list.
+pub fn Trace.actions_by<Action: Key + Copy + Owned, Kind: Key + Copy + Owned, SortKey: Ordered>(
+  self,
+  key: fn(Action) -> SortKey,
+) -> List<Action> {
+  @rounds_by(key).flat_map(round => round)
 }

@@ -58,6 +58,21 @@ pub fn World.prefixes(self, sequence: [Action]) -> Set<List<Action>> {
   prefixes
 }
 
+// Each round runs every action that doesn't depend on an earlier one that has yet to run.
+pub fn World.rounds(self, sequence: [Action]) -> List<List<Action>> {
+  if sequence.is_empty() { return [] }
+  var ready = List<Action>(), waiting = List<Action>()
+  for at, action in sequence {
+    if sequence[..at].all(earlier => @can_swap(earlier, action)) {
+      ready.push(action)
+    } else {
+      waiting.push(action)
+    }
+  }
+
+  [ready.sorted()] + @rounds(waiting)
+}
+
 // Every sequence of at most this many actions.
 pub fn all_sequences(max_size: Size) -> List<List<Action>> {
   var sequences: List<List<Action>> = [[]]
