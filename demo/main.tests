@@ -1,0 +1,26 @@
+import system { FakeStdout }
+
+test "north merges with south, and conflicts with west" {
+  var stdout = FakeStdout.new()
+  with Console = edit stdout { main() }
+  expect stdout.out.utf8_lossy() == """
+    North and its replay are the same run: true
+
+    North and south
+    Both have:
+      round 1: [deposit("ann", 7)]
+    The second goes on with:
+      round 1: [deposit("bob", 9)]
+    They merge into:
+      round 1: [deposit("ann", 5), deposit("ann", 7), deposit("bob", 9)]
+      round 2: [pay_interest("ann")]
+
+    North and west
+    Both have:
+      round 1: [deposit("ann", 5)]
+    The second goes on with:
+      round 1: [pay_interest("ann")]
+    They conflict.
+
+    """
+}
