@@ -1,5 +1,5 @@
-// Compares the logs that three replicas of a bank kept.
-import traces { Independence, Trace }
+// Plans a breakfast, and compares the logs that three replicas of a bank kept.
+import traces { Independence, Trace, itself }
 
 type Event = deposit(Text, Int) | pay_interest(Text)
 
@@ -36,7 +36,14 @@ fn print_merged(a: Trace<Event, Kind>, b: Trace<Event, Kind>) {
   }
 }
 
-fn main() {
+// With only a few kinds, it's simplest to list the pairs that are independent.
+fn plan_breakfast() {
+  kitchen = Independence<Text, Text>.of_pairs(itself, [("boil", "toast"), ("brew", "toast")])
+  Console.print("Breakfast: {kitchen.trace(["boil", "brew", "toast", "eat"]).rounds()}")
+}
+
+// There's no end to the accounts that a bank may have, so this needs a rule.
+fn compare_replicas() {
   bank = Independence<Event, Kind>.of_rule(kind_of, are_independent)
 
   north = bank.trace([:deposit("ann", 5), :deposit("ann", 7), :pay_interest("ann")])
@@ -48,4 +55,9 @@ fn main() {
 
   Console.print("\nNorth and west")
   print_merged(north, bank.trace([:deposit("ann", 5), :pay_interest("ann")]))
+}
+
+fn main() {
+  plan_breakfast()
+  compare_replicas()
 }

@@ -4,6 +4,7 @@ test "north merges with south, and conflicts with west" {
   var stdout = FakeStdout.new()
   with Console = edit stdout { main() }
   expect stdout.out.utf8_lossy() == """
+    Breakfast: [["boil", "toast"], ["brew"], ["eat"]]
     North and its replay are the same run: true
 
     North and south

@@ -4,7 +4,7 @@ part of traces
 // decide. Calls take time in proportion to the number of different kinds in a trace, so leave out
 // of a kind whatever doesn't affect swapping, such as an amount or a timestamp.
 pub type Independence<Action: Key + Copy + Owned, Kind: Key + Copy + Owned> {
-  kind_of: fn(Action) -> Kind,
+  classifier: fn(Action) -> Kind,
   rule: fn(Kind, Kind) -> Bool,
 }
 
@@ -29,7 +29,7 @@ pub fn Independence.of_pairs(
     listed.add((b, a))
   }
 
-  Independence { kind_of, rule: is_listed(Frozen.of(listed), _, _) }
+  Independence { classifier: kind_of, rule: is_listed(Frozen.of(listed), _, _) }
 }
 
 // Declares that two kinds are independent if the rule holds of them in both orders. So a one-sided
@@ -44,7 +44,7 @@ pub fn Independence.of_rule(
     }
   }
 
-  Independence { kind_of, rule }
+  Independence { classifier: kind_of, rule }
 }
 
 // Pass this as `kind_of` when each action is a kind of its own.
@@ -52,6 +52,8 @@ pub fn itself<Action: Copy + Owned>(action: Action) -> Action { action }
 
 // Whether two actions can swap places when they're adjacent.
 pub fn Independence.can_swap(self, a: Action, b: Action) -> Bool {
+  claim result == @independent(a, b)
+
   @are_independent(@kind_of(a), @kind_of(b))
 }
 
@@ -61,6 +63,8 @@ fn Independence.can_all_swap(self, left: [Action], right: [Action]) -> Bool {
   right_kinds = Set.of(@kinds_of(right))
   left_kinds.all(a => right_kinds.all(b => @are_independent(a, b)))
 }
+
+fn Independence.kind_of(self, action: Action) -> Kind { @classifier(action) }
 
 fn Independence.kinds_of(self, actions: [Action]) -> List<Kind> {
   actions.map(action => @kind_of(action))

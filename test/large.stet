@@ -20,12 +20,11 @@ fn confirm(call: Str, is_right: fn() -> Bool) {
   Console.print("{call}: {(Clock.monotonic() - started).ms()} ms")
 }
 
-fn main() {
+fn confirm_each_call(independence: Independence<Event, Int>) {
   size = workers * steps
   by_worker = List.filled_by(size, at => Event { worker: at / steps, step: at % steps })
   by_step = List.filled_by(size, at => Event { worker: at % workers, step: at / workers })
 
-  independence = Independence<Event, Int>.of_rule(worker_of, differ)
   run = independence.trace(by_worker)
   first_workers = independence.trace(by_worker[..size / 2])
   first_steps = independence.trace(by_step[..size / 2])
@@ -40,4 +39,17 @@ fn main() {
   )
   confirm("rounds", () => run.rounds().size == steps)
   confirm("actions", () => run.actions() == by_step)
+}
+
+fn main() {
+  Console.print("By a rule")
+  confirm_each_call(Independence.of_rule(worker_of, differ))
+
+  Console.print("By pairs")
+  var pairs = List<(Int, Int)>()
+  for a in 0..workers {
+    for b in 0..a { pairs.push((a, b)) }
+  }
+
+  confirm_each_call(Independence.of_pairs(worker_of, pairs))
 }
