@@ -6,7 +6,7 @@
 pub module
 
 part src/independence, src/meaning, src/overlap, src/remainder, src/rounds
-part proofs/swaps
+part proofs/leading, proofs/swaps
 
 // A sequence of actions, up to swaps of independent neighbors. It keeps just one of its orders,
 // which callers aren't shown.
