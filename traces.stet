@@ -6,7 +6,7 @@
 pub module
 
 part src/independence, src/meaning, src/overlap, src/remainder, src/rounds
-part proofs/leading, proofs/swaps
+part proofs/leading, proofs/overlap, proofs/remainder, proofs/swaps
 
 // A sequence of actions, up to swaps of independent neighbors. It keeps just one of its orders,
 // which callers aren't shown.
@@ -17,9 +17,15 @@ pub type Trace<Action: Key + Copy + Owned, Kind: Key + Copy + Owned> {
 
 Trace<Action, Kind> is Equal {
   fn equals(self, other: Self) -> Bool {
-    @independence == other.independence
-      and @size() == other.size()
-      and @independence.overlap(@sequence, other.sequence).shared.size == @size()
+    // Traces are equal exactly when swaps of independent neighbors turn one into the other.
+    claim result
+      == (@independence == other.independence
+        and @independence.equivalent(@sequence, other.sequence))
+
+    if @independence != other.independence { return false }
+    overlap = @independence.overlap(@sequence, other.sequence)
+    proof @independence.equivalent_if_all_shared(@sequence, other.sequence, overlap)
+    overlap.left_rest.is_empty() and overlap.right_rest.is_empty()
   }
 }
 
