@@ -6,7 +6,7 @@
 pub module
 
 part src/independence, src/meaning, src/overlap, src/remainder, src/rounds
-part proofs/leading, proofs/overlap, proofs/remainder, proofs/swaps
+part proofs/leading, proofs/overlap, proofs/prefixes, proofs/remainder, proofs/swaps
 
 // A sequence of actions, up to swaps of independent neighbors. It keeps just one of its orders,
 // which callers aren't shown.
@@ -52,6 +52,7 @@ pub fn Trace.concat(self, next: Trace<Action, Kind>) -> Trace<Action, Kind> {
 // Whether this trace is `prefix` followed by something, which may be empty.
 pub fn Trace.starts_with(self, prefix: Trace<Action, Kind>) -> Bool {
   require @independence == prefix.independence
+  claim result == @independence.is_prefix(prefix.sequence, @sequence)
 
   @strip_prefix(prefix) is not none
 }
@@ -59,8 +60,15 @@ pub fn Trace.starts_with(self, prefix: Trace<Action, Kind>) -> Bool {
 // Returns what follows a prefix, or none if this trace doesn't start with it.
 pub fn Trace.strip_prefix(self, prefix: Trace<Action, Kind>) -> Trace<Action, Kind>? {
   require @independence == prefix.independence
+  claim (result is not none) == @independence.is_prefix(prefix.sequence, @sequence)
+  claim if result is some(rest) {
+    @independence.equivalent(prefix.sequence + rest.sequence, @sequence)
+  }
+
+  claim if result is some(rest) { identical(rest.independence, @independence) }
 
   overlap = @independence.overlap(prefix.sequence, @sequence)
+  proof @independence.prefix_if_all_shared(prefix.sequence, @sequence, overlap)
   if not overlap.left_rest.is_empty() { return none }
   @independence.trace(overlap.right_rest)
 }
@@ -68,8 +76,17 @@ pub fn Trace.strip_prefix(self, prefix: Trace<Action, Kind>) -> Trace<Action, Ki
 // Returns the greatest trace that both start with.
 pub fn Trace.common_prefix(self, other: Trace<Action, Kind>) -> Trace<Action, Kind> {
   require @independence == other.independence
+  claim identical(result.independence, @independence)
+  claim @independence.begins_both(result.sequence, @sequence, other.sequence)
+  claim every rival: Sequence<Action> {
+    if @independence.begins_both(rival.actions, @sequence, other.sequence) {
+      @independence.is_prefix(rival.actions, result.sequence)
+    }
+  }
 
-  @independence.trace(@independence.overlap(@sequence, other.sequence).shared)
+  overlap = @independence.overlap(@sequence, other.sequence)
+  proof @independence.shared_is_greatest(@sequence, other.sequence, overlap)
+  @independence.trace(overlap.shared)
 }
 
 // Returns the shortest trace that starts with both, or none if they conflict and no trace does.

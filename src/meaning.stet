@@ -43,3 +43,15 @@ pub spec fn Independence.after_swap(self, sequence: [Action], at: Int) -> [Actio
     sequence
   }
 }
+
+pub spec data Sequence<Action: Key + Copy + Owned> { actions: List<Action> }
+
+// Whether swaps can make `whole` begin with `prefix`.
+pub spec fn Independence.is_prefix(self, prefix: [Action], whole: [Action]) -> Bool {
+  opaque
+  any rest: Sequence<Action> { @equivalent(whole, prefix + rest.actions) }
+}
+
+pub spec fn Independence.begins_both(self, prefix: [Action], u: [Action], v: [Action]) -> Bool {
+  @is_prefix(prefix, u) and @is_prefix(prefix, v)
+}
