@@ -6,7 +6,12 @@
 pub module
 
 part src/independence, src/meaning, src/overlap, src/remainder, src/rounds
-part proofs/leading, proofs/overlap, proofs/prefixes, proofs/remainder, proofs/swaps
+part proofs/extensions
+part proofs/leading
+part proofs/overlap
+part proofs/prefixes
+part proofs/remainder
+part proofs/swaps
 
 // A sequence of actions, up to swaps of independent neighbors. It keeps just one of its orders,
 // which callers aren't shown.
@@ -92,8 +97,23 @@ pub fn Trace.common_prefix(self, other: Trace<Action, Kind>) -> Trace<Action, Ki
 // Returns the shortest trace that starts with both, or none if they conflict and no trace does.
 pub fn Trace.common_extension(self, other: Trace<Action, Kind>) -> Trace<Action, Kind>? {
   require @independence == other.independence
+  claim if result is some(found) {
+    identical(found.independence, @independence)
+      and @independence.extends_both(found.sequence, @sequence, other.sequence)
+  }
+
+  claim every rival: Sequence<Action> {
+    if @independence.extends_both(rival.actions, @sequence, other.sequence) {
+      result is some(found) and @independence.is_prefix(found.sequence, rival.actions)
+    }
+  }
 
   overlap = @independence.overlap(@sequence, other.sequence)
+  proof {
+    @independence.extension_exists(@sequence, other.sequence, overlap)
+    @independence.extension_is_least(@sequence, other.sequence, overlap)
+  }
+
   if not @independence.can_all_swap(overlap.left_rest, overlap.right_rest) { return none }
   @independence.trace(@sequence + overlap.right_rest)
 }

@@ -1,7 +1,6 @@
 part of traces
 
-// An overlap's shared part is the greatest common prefix, and its rests decide whether there's a
-// common extension.
+// An overlap's shared part is the greatest common prefix.
 
 // Removes each action of a prefix in turn. It names the rest that `is_prefix` says exists.
 spec fn without_each<Action: Key + Copy + Owned>(whole: [Action], prefix: [Action]) -> [Action] {

@@ -59,6 +59,8 @@ pub fn Independence.can_swap(self, a: Action, b: Action) -> Bool {
 
 // Whether each action on the left can swap with each on the right.
 fn Independence.can_all_swap(self, left: [Action], right: [Action]) -> Bool {
+  claim result == @all_independent(left, right)
+
   left_kinds = Set.of(@kinds_of(left))
   right_kinds = Set.of(@kinds_of(right))
   left_kinds.all(a => right_kinds.all(b => @are_independent(a, b)))

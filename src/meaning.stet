@@ -55,3 +55,7 @@ pub spec fn Independence.is_prefix(self, prefix: [Action], whole: [Action]) -> B
 pub spec fn Independence.begins_both(self, prefix: [Action], u: [Action], v: [Action]) -> Bool {
   @is_prefix(prefix, u) and @is_prefix(prefix, v)
 }
+
+pub spec fn Independence.extends_both(self, whole: [Action], u: [Action], v: [Action]) -> Bool {
+  @is_prefix(u, whole) and @is_prefix(v, whole)
+}

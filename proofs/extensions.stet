@@ -1,0 +1,118 @@
+part of traces
+
+// Two sequences have a common extension exactly when the rests of their overlap are independent.
+
+spec fn Independence.all_independent(self, u: [Action], v: [Action]) -> Bool {
+  every x in u { @can_pass(v, x) }
+}
+
+proof fn Independence.blocks_swap(self, u: [Action], v: [Action]) {
+  require @all_independent(u, v)
+  claim @equivalent(v + u, u + v)
+
+  @reflexive(v)
+  if u.first() is some(x) {
+    @move_past(v, x)
+    @append(v + [x], [x] + v, u[1..])
+    @blocks_swap(u[1..], v)
+    @replace_rest(v + u, [x], v + u[1..], u[1..] + v)
+  }
+}
+
+proof fn Independence.extension_exists(
+  self,
+  left: [Action],
+  right: [Action],
+  overlap: Overlap<Action>,
+) {
+  require @is_overlap(left, right, overlap)
+  claim if @all_independent(overlap.left_rest, overlap.right_rest) {
+    @extends_both(left + overlap.right_rest, left, right)
+  }
+
+  Overlap { shared, left_rest, right_rest } = overlap
+  whole = left + right_rest
+  if @all_independent(left_rest, right_rest) {
+    @reflexive(whole)
+    @prefix_by(whole, left, right_rest)
+
+    @append(left, shared + left_rest, right_rest)
+    @blocks_swap(right_rest, left_rest)
+    @replace_rest(whole, shared, left_rest + right_rest, right_rest + left_rest)
+    @prefix_by(whole, shared + right_rest, left_rest)
+    @symmetric(right, shared + right_rest)
+    @reorder_prefix(shared + right_rest, right, whole)
+  }
+}
+
+// The first action of u leads the whole. It doesn't lead v, so it has to pass all of v.
+proof fn Independence.diverging_prefixes(self, u: [Action], v: [Action], whole: [Action]) {
+  require @diverge(u, v), @extends_both(whole, u, v)
+  decreases u.size
+  claim @all_independent(u, v), @is_prefix(u + v, whole)
+
+  if u.first() is some(x) {
+    rest = without_each(whole, v)
+    @prefix_by_leader(x, u[1..], whole)
+    @split_at_prefix(v, whole)
+    @same_leaders(whole, v + rest, x)
+    @leads_joined(v, rest, x)
+    prove @can_lead(u, x)
+    prove @can_pass(v, x), not v.has(x)
+
+    without_first_joined(v, rest, x)
+    @prefix_by(without_first(whole, x), v, without_first(rest, x))
+    @still_diverge(v, u, x)
+    @diverging_prefixes(u[1..], v, without_first(whole, x))
+    @prefix_by_leader(x, u[1..] + v, whole)
+  }
+}
+
+proof fn Independence.extension_is_least(
+  self,
+  left: [Action],
+  right: [Action],
+  overlap: Overlap<Action>,
+) {
+  require @is_overlap(left, right, overlap)
+  claim every rival: Sequence<Action> {
+    if @extends_both(rival.actions, left, right) {
+      @all_independent(overlap.left_rest, overlap.right_rest)
+        and @is_prefix(left + overlap.right_rest, rival.actions)
+    }
+  } by {
+    Overlap { shared, left_rest, right_rest } = overlap
+    whole = rival.actions
+    rest = without_each(whole, shared)
+    @cancel_shared(left, shared, left_rest, whole)
+    @cancel_shared(right, shared, right_rest, whole)
+    @diverging_prefixes(left_rest, right_rest, rest)
+
+    @prefix_after(shared, left_rest + right_rest, rest)
+    @reorder_whole(shared + left_rest + right_rest, shared + rest, whole)
+    @symmetric(left, shared + left_rest)
+    @append(shared + left_rest, left, right_rest)
+    @reorder_prefix(shared + left_rest + right_rest, left + right_rest, whole)
+  }
+}
+
+proof fn Independence.cancel_shared(
+  self,
+  prefix: [Action],
+  shared: [Action],
+  rest: [Action],
+  whole: [Action],
+) {
+  require @equivalent(prefix, shared + rest), @is_prefix(prefix, whole)
+
+  after_shared = without_each(whole, shared)
+  claim @equivalent(shared + after_shared, whole), @is_prefix(rest, after_shared)
+
+  @reorder_prefix(prefix, shared + rest, whole)
+  @split_at_prefix(shared + rest, whole)
+  @prefix_by(whole, shared, rest + without_each(whole, shared + rest))
+  @split_at_prefix(shared, whole)
+  @symmetric(whole, shared + after_shared)
+  @reorder_whole(shared + rest, whole, shared + after_shared)
+  @prefix_after(shared, rest, after_shared)
+}
