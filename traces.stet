@@ -6,12 +6,8 @@
 pub module
 
 part src/independence, src/meaning, src/overlap, src/remainder, src/rounds
-part proofs/extensions
-part proofs/leading
-part proofs/overlap
-part proofs/prefixes
-part proofs/remainder
-part proofs/swaps
+part proofs/swaps, proofs/leading, proofs/remainder, proofs/overlap
+part proofs/prefixes, proofs/extensions, proofs/rounds
 
 // A sequence of actions, up to swaps of independent neighbors. It keeps just one of its orders,
 // which callers aren't shown.
@@ -123,6 +119,8 @@ pub fn Trace.common_extension(self, other: Trace<Action, Kind>) -> Trace<Action,
 pub fn Trace.rounds<Action: Key + Copy + Owned + Ordered, Kind: Key + Copy + Owned>(
   self,
 ) -> List<List<Action>> {
+  claim @independence.are_rounds(@sequence, result)
+
   @rounds_by(itself)
 }
 
@@ -132,6 +130,8 @@ pub fn Trace.rounds_by<Action: Key + Copy + Owned, Kind: Key + Copy + Owned, Sor
   self,
   key: fn(Action) -> SortKey,
 ) -> List<List<Action>> {
+  claim @independence.are_rounds(@sequence, result)
+
   @independence.schedule(@sequence).map(round => round.sorted_by(key))
 }
 

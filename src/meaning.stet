@@ -59,3 +59,40 @@ pub spec fn Independence.begins_both(self, prefix: [Action], u: [Action], v: [Ac
 pub spec fn Independence.extends_both(self, whole: [Action], u: [Action], v: [Action]) -> Bool {
   @is_prefix(u, whole) and @is_prefix(v, whole)
 }
+
+// The round of the action at a position, counting from 0. `round_is_earliest` says what that means.
+pub spec fn Independence.round_of(self, sequence: [Action], at: Int) -> Int {
+  require 0 <= at < sequence.size
+
+  @round_after(sequence[..at], @kind(sequence[at]))
+}
+
+// The first round that's later than those of all the earlier actions that a kind depends on.
+spec fn Independence.round_after(self, earlier: [Action], kind: Kind?) -> Int {
+  claim result >= 0
+
+  last = earlier.last() else return 0
+  before = earlier[..earlier.size - 1]
+  if @independent_kinds(@kind(last), kind) { return @round_after(before, kind) }
+  max(@round_after(before, kind), @round_after(before, @kind(last)) + 1)
+}
+
+// The actions whose `round_of` is this round.
+pub spec fn Independence.in_round(self, sequence: [Action], round: Int) -> [Action] {
+  last = sequence.last() else return []
+  earlier = @in_round(sequence[..sequence.size - 1], round)
+  if @round_of(sequence, sequence.size - 1) == round { earlier + [last] } else { earlier }
+}
+
+// Whether each round has just its own actions, in any order, and no round is empty or missing.
+pub spec fn Independence.are_rounds(self, sequence: [Action], rounds: [List<Action>]) -> Bool {
+  (every round, actions in rounds {
+    actions.size > 0 and is_permutation(actions, @in_round(sequence, round))
+  }) and every at in 0..sequence.size { @round_of(sequence, at) < rounds.size }
+}
+
+pub spec fn Independence.can_run_together(self, actions: [Action]) -> Bool {
+  every j in 0..actions.size {
+    every i in 0..j { @independent(actions[i], actions[j]) }
+  }
+}

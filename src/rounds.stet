@@ -3,10 +3,28 @@ part of traces
 // Puts each action in the round after the last one that has something it depends on. Each round
 // keeps the order of the sequence.
 fn Independence.schedule(self, sequence: [Action]) -> List<List<Action>> {
+  claim @are_rounds(sequence, result)
+
   var rounds = List<List<Action>>(), last_rounds = Map<Kind, Size>()
-  for action in sequence {
+  for at, action in sequence {
+    invariant every k: Kind {
+      @is_first_free(last_rounds, k, @round_after(sequence[..at], k))
+    }
+
+    invariant every k, last in last_rounds {
+      last < rounds.size and last <= @round_after(sequence[..at], k)
+    }
+
+    invariant every n, actions in rounds {
+      actions.size > 0 and actions == @in_round(sequence[..at], n)
+    }
+
+    invariant every i in 0..at { @round_of(sequence, i) < rounds.size }
+
     kind = @kind_of(action)
     round = @first_free_round(last_rounds, kind)
+    prove round == @round_of(sequence, at)
+    proof @later_round_is_empty(sequence, at, rounds.size)
     if round == rounds.size { rounds.push([]) }
     rounds[round].push(action)
     last_rounds[kind] = round
@@ -17,6 +35,8 @@ fn Independence.schedule(self, sequence: [Action]) -> List<List<Action>> {
 
 // The earliest round for an action of this kind, given the last round that each kind is in so far.
 fn Independence.first_free_round(self, last_rounds: Map<Kind, Size>, kind: Kind) -> Size {
+  claim @is_first_free(last_rounds, kind, result)
+
   var free: Size = 0
   for earlier, round in last_rounds {
     if round >= free and not @are_independent(earlier, kind) { free = round + 1 }
