@@ -7,7 +7,7 @@ pub module
 
 part src/independence, src/meaning, src/overlap, src/remainder, src/rounds
 part proofs/swaps, proofs/leading, proofs/remainder, proofs/overlap
-part proofs/prefixes, proofs/extensions, proofs/rounds
+part proofs/prefixes, proofs/extensions, proofs/rounds, proofs/canonical
 
 // A sequence of actions, up to swaps of independent neighbors. It keeps just one of its orders,
 // which callers aren't shown.
@@ -32,6 +32,8 @@ Trace<Action, Kind> is Equal {
 
 // Makes the trace of a sequence of actions.
 pub fn Independence.trace(self, take actions: List<Action>) -> Trace<Action, Kind> {
+  claim result.sequence == actions, identical(result.independence, self)
+
   Trace { independence: self, sequence: actions }
 }
 
@@ -41,11 +43,16 @@ pub fn Trace.size(self) -> Size { @sequence.size }
 pub fn Trace.is_empty(self) -> Bool { @sequence.is_empty() }
 
 // Adds an action at the end, in amortized constant time.
-pub fn Trace.push(edit self, take action: Action) { @sequence.push(action) }
+pub fn Trace.push(edit self, take action: Action) {
+  claim @sequence == old @sequence + [action], identical(@independence, old @independence)
+
+  @sequence.push(action)
+}
 
 // Returns this trace followed by another.
 pub fn Trace.concat(self, next: Trace<Action, Kind>) -> Trace<Action, Kind> {
   require @independence == next.independence
+  claim result.sequence == @sequence + next.sequence, identical(result.independence, @independence)
 
   @independence.trace(@sequence + next.sequence)
 }
@@ -120,6 +127,7 @@ pub fn Trace.rounds<Action: Key + Copy + Owned + Ordered, Kind: Key + Copy + Own
   self,
 ) -> List<List<Action>> {
   claim @independence.are_rounds(@sequence, result)
+  claim every round in result { round.is_sorted() }
 
   @rounds_by(itself)
 }
@@ -132,14 +140,31 @@ pub fn Trace.rounds_by<Action: Key + Copy + Owned, Kind: Key + Copy + Owned, Sor
 ) -> List<List<Action>> {
   claim @independence.are_rounds(@sequence, result)
 
-  @independence.schedule(@sequence).map(round => round.sorted_by(key))
+  // Nothing runs at the same time as an action that it depends on.
+  claim every round in result { @independence.can_run_together(round) }
+
+  rounds = @independence.schedule(@sequence).map(round => round.sorted_by(key))
+  prove every n, round in rounds { @independence.can_run_together(round) } by {
+    @independence.round_runs_together(@sequence, n)
+    permutation_all_pairs(
+      round,
+      @independence.in_round(@sequence, n),
+      (a, b) => @independence.independent(a, b),
+    )
+  }
+
+  rounds
 }
 
 // Returns the actions of `rounds` in one list. Use it as a trace's key in a Map or a Set.
 pub fn Trace.actions<Action: Key + Copy + Owned + Ordered, Kind: Key + Copy + Owned>(
   self,
 ) -> List<Action> {
-  @rounds().flat_map(round => round)
+  claim @independence.equivalent(@sequence, result)
+
+  rounds = @rounds()
+  proof @independence.rounds_replay(@sequence, rounds)
+  rounds.flat_map(round => round)
 }
 
 // Returns the actions of `rounds_by` in one list.
@@ -147,5 +172,9 @@ pub fn Trace.actions_by<Action: Key + Copy + Owned, Kind: Key + Copy + Owned, So
   self,
   key: fn(Action) -> SortKey,
 ) -> List<Action> {
-  @rounds_by(key).flat_map(round => round)
+  claim @independence.equivalent(@sequence, result)
+
+  rounds = @rounds_by(key)
+  proof @independence.rounds_replay(@sequence, rounds)
+  rounds.flat_map(round => round)
 }

@@ -96,3 +96,10 @@ pub spec fn Independence.can_run_together(self, actions: [Action]) -> Bool {
     every i in 0..j { @independent(actions[i], actions[j]) }
   }
 }
+
+pub spec fn flattened<Action: Key + Copy + Owned>(rounds: [List<Action>]) -> [Action] {
+  claim result == rounds.flat_map(round => round)
+
+  last = rounds.last() else return []
+  flattened(rounds[..rounds.size - 1]) + last
+}
