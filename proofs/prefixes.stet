@@ -22,7 +22,7 @@ proof fn Independence.rest_is_unique(self, whole: [Action], prefix: [Action], re
   }
 }
 
-proof fn Independence.prefix_by(self, whole: [Action], prefix: [Action], rest: [Action]) {
+pub proof fn Independence.prefix_by(self, whole: [Action], prefix: [Action], rest: [Action]) {
   require @equivalent(whole, prefix + rest)
   claim @is_prefix(prefix, whole)
 

@@ -2,6 +2,9 @@ part of traces
 
 // The claims are written in terms of these definitions, which are never compiled.
 
+// The order that a trace happens to keep, for proofs outside this module.
+pub spec fn Trace.some_order(self) -> [Action] { @sequence }
+
 // What `can_swap` answers. The caller's own functions may panic, and a definition needs a value
 // even then, so such an action has no kind, and such a pair isn't independent.
 pub spec fn Independence.independent(self, a: Action, b: Action) -> Bool {
