@@ -20,10 +20,7 @@ pub fn concat_can_be_undone(independence: Declaration, first: [Int], second: [In
 
   prefix = independence.trace(first)
   suffix = independence.trace(second)
-  proof {
-    independence.reflexive(first + second)
-    independence.prefix_by(first + second, first, second)
-  }
+  proof independence.prefix_by(first + second, first, second)
 
   rest = prefix.concat(suffix).strip_prefix(prefix) else return false
   proof independence.cancel(first, rest.some_order(), second)

@@ -33,16 +33,11 @@ proof fn Independence.move_to_round(self, earlier: [Action], x: Action, count: I
   }
 }
 
-proof fn Independence.no_rounds(self, count: Int) { claim @first_rounds([], count).size == 0 }
-
 proof fn Independence.sort_into_rounds(self, sequence: [Action], end: Int, count: Int) {
   require 0 <= end <= sequence.size, every at in 0..end { @round_of(sequence, at) < count }
   claim @equivalent(sequence[..end], @first_rounds(sequence[..end], count))
 
-  if end == 0 {
-    @no_rounds(count)
-    @reflexive([])
-  } else {
+  if end > 0 {
     earlier = sequence[..end - 1]
     x = sequence[end - 1]
     @sort_into_rounds(sequence, end - 1, count)
@@ -62,11 +57,7 @@ proof fn Independence.reorder_round(self, u: [Action], v: [Action]) {
   decreases v.size
   claim @equivalent(u, v)
 
-  permutation_size(u, v)
-  permutation_has_same_items(u, v)
-  @reflexive(u)
   if v.first() is some(x) and u.find(x) is some(at) {
-    prove u == u[..at] + [x] + u[at + 1..]
     @move_past(u[..at], x)
     @append(u[..at] + [x], [x] + u[..at], u[at + 1..])
     @reorder_round(u.without(at), v[1..])
@@ -78,7 +69,6 @@ proof fn Independence.reorder_rounds(self, sequence: [Action], rounds: [List<Act
   require @are_rounds(sequence, rounds), 0 <= count <= rounds.size
   claim @equivalent(@first_rounds(sequence, count), flattened(rounds[..count]))
 
-  @reflexive([])
   if count > 0 {
     joined = flattened(rounds[..count - 1])
     last = @in_round(sequence, count - 1)
@@ -153,7 +143,6 @@ pub proof fn Independence.same_round(self, u: [Action], v: [Action], round: Int)
   require @equivalent(u, v)
   claim is_permutation(@in_round(u, round), @in_round(v, round))
 
-  unfold @equivalent(u, v)
   prove every swaps: Swaps {
     if @after_swaps(u, swaps.positions) == v {
       is_permutation(@in_round(u, round), @in_round(v, round))
@@ -178,7 +167,6 @@ pub proof fn Independence.same_rounds(
   @later_round_is_empty(u, u.size, of_u.size)
   @later_round_is_empty(v, v.size, of_v.size)
   @same_round(u, v, min(of_u.size, of_v.size))
-  prove of_u.size == of_v.size
   prove every round, actions in of_u { is_permutation(actions, of_v[round]) } by {
     @same_round(u, v, round)
   }

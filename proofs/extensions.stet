@@ -10,7 +10,6 @@ proof fn Independence.blocks_swap(self, u: [Action], v: [Action]) {
   require @all_independent(u, v)
   claim @equivalent(v + u, u + v)
 
-  @reflexive(v)
   if u.first() is some(x) {
     @move_past(v, x)
     @append(v + [x], [x] + v, u[1..])
@@ -33,13 +32,11 @@ proof fn Independence.extension_exists(
   Overlap { shared, left_rest, right_rest } = overlap
   whole = left + right_rest
   if @all_independent(left_rest, right_rest) {
-    @reflexive(whole)
     @prefix_by(whole, left, right_rest)
 
     @append(left, shared + left_rest, right_rest)
     @blocks_swap(right_rest, left_rest)
     @replace_rest(whole, shared, left_rest + right_rest, right_rest + left_rest)
-    @prefix_by(whole, shared + right_rest, left_rest)
     @symmetric(right, shared + right_rest)
     @reorder_prefix(shared + right_rest, right, whole)
   }
@@ -58,11 +55,13 @@ proof fn Independence.diverging_prefixes(self, u: [Action], v: [Action], whole: 
     @same_leaders(whole, v + rest, x)
     @leads_joined(v, rest, x)
     prove @can_lead(u, x)
+
+    // Otherwise x would lead v as well as u.
     prove @can_pass(v, x), not v.has(x)
 
     without_first_joined(v, rest, x)
     @prefix_by(without_first(whole, x), v, without_first(rest, x))
-    @still_diverge(v, u, x)
+    @still_diverge(v, u, x)  // So the same argument applies to the rest of u.
     @diverging_prefixes(u[1..], v, without_first(whole, x))
     @prefix_by_leader(x, u[1..] + v, whole)
   }
@@ -85,7 +84,7 @@ proof fn Independence.extension_is_least(
     whole = rival.actions
     rest = without_each(whole, shared)
     @cancel_shared(left, shared, left_rest, whole)
-    @cancel_shared(right, shared, right_rest, whole)
+    @cancel_shared(right, shared, right_rest, whole)  // Both rests now begin `rest`.
     @diverging_prefixes(left_rest, right_rest, rest)
 
     @prefix_after(shared, left_rest + right_rest, rest)
@@ -111,7 +110,6 @@ proof fn Independence.cancel_shared(
   @reorder_prefix(prefix, shared + rest, whole)
   @split_at_prefix(shared + rest, whole)
   @prefix_by(whole, shared, rest + without_each(whole, shared + rest))
-  @split_at_prefix(shared, whole)
   @symmetric(whole, shared + after_shared)
   @reorder_whole(shared + rest, whole, shared + after_shared)
   @prefix_after(shared, rest, after_shared)

@@ -23,29 +23,20 @@ spec fn without_first<Action: Key + Copy + Owned>(sequence: [Action], x: Action)
 proof fn Independence.leads_joined(self, u: [Action], v: [Action], x: Action) {
   claim @can_lead(u + v, x) == (@can_lead(u, x) or (@can_pass(u, x) and @can_lead(v, x)))
 
-  if u.size > 0 {
-    @leads_joined(u[1..], v, x)
-    prove (u + v)[1..] == u[1..] + v
-    prove @can_pass(u, x) == (@independent(u[0], x) and @can_pass(u[1..], x))
-  }
+  if u.size > 0 { @leads_joined(u[1..], v, x) }
 }
 
 proof fn without_first_joined<Action: Key + Copy + Owned>(u: [Action], v: [Action], x: Action) {
   claim without_first(u + v, x)
     == if u.has(x) { without_first(u, x) + v } else { u + without_first(v, x) }
 
-  if u.size > 0 {
-    without_first_joined(u[1..], v, x)
-    prove (u + v)[1..] == u[1..] + v
-    prove u.has(x) == (u[0] == x or u[1..].has(x))
-  }
+  if u.size > 0 { without_first_joined(u[1..], v, x) }
 }
 
 proof fn Independence.pair_swaps(self, a: Action, b: Action) {
   require @independent(a, b)
   claim @equivalent([a, b], [b, a])
 
-  @reflexive([a, b])
   @one_more_swap([a, b], [a, b], 0)
 }
 
@@ -53,7 +44,6 @@ proof fn Independence.move_past(self, u: [Action], x: Action) {
   require @can_pass(u, x)
   claim @equivalent(u + [x], [x] + u)
 
-  @reflexive([x])
   if u.size > 0 {
     @move_past(u[1..], x)
     @pass_one_more(u[0], u[1..] + [x], x, u[1..])
@@ -74,7 +64,6 @@ proof fn Independence.move_to_front(self, u: [Action], x: Action) {
   require @can_lead(u, x)
   claim @equivalent(u, [x] + without_first(u, x))
 
-  @reflexive(u)
   if u[0] != x {
     @move_to_front(u[1..], x)
     @pass_one_more(u[0], u[1..], x, without_first(u[1..], x))
@@ -138,7 +127,6 @@ proof fn Independence.swaps_keep_leader(self, u: [Action], positions: [Int], x: 
     v = @after_swaps(u, earlier)
     @swaps_keep_leader(u, earlier, x)
     if 0 <= at < v.size - 1 and @independent(v[at], v[at + 1]) {
-      prove v == v[..at] + [v[at], v[at + 1]] + v[at + 2..]
       @swap_keeps_leader(v[..at], v[at], v[at + 1], v[at + 2..], x)
       @swap_keeps_rest(v[..at], v[at], v[at + 1], v[at + 2..], x)
       @transitive(without_first(u, x), without_first(v, x), without_first(end, x))
@@ -151,7 +139,6 @@ proof fn Independence.same_leaders(self, u: [Action], v: [Action], x: Action) {
   claim @can_lead(u, x) == @can_lead(v, x)
   claim @equivalent(without_first(u, x), without_first(v, x))
 
-  unfold @equivalent(u, v)
   prove every swaps: Swaps {
     if @after_swaps(u, swaps.positions) == v {
       @can_lead(u, x) == @can_lead(v, x) and @equivalent(without_first(u, x), without_first(v, x))

@@ -47,7 +47,6 @@ proof fn Independence.still_diverge(self, u: [Action], v: [Action], x: Action) {
   @move_to_front(v, x)
   prove every y: Action { not (@can_lead(u, y) and @can_lead(rest, y)) } by {
     @same_leaders(v, [x] + rest, y)
-    @leads_joined([x], rest, y)
   }
 }
 
@@ -71,14 +70,12 @@ proof fn Independence.equivalent_if_all_shared(
 
   Overlap { shared, left_rest, right_rest } = overlap
   @symmetric(left, shared + left_rest)
-  @symmetric(right, shared + right_rest)
   if @equivalent(left, right) {
     @transitive(shared + left_rest, left, right)
+
+    // Both sides now begin with the shared part, which cancels.
     @transitive(shared + left_rest, right, shared + right_rest)
     @cancel(shared, left_rest, right_rest)
-    @symmetric(left_rest, right_rest)
     if left_rest.size > 0 { @same_leaders(left_rest, right_rest, left_rest[0]) }
-  } else if left_rest.size == 0 and right_rest.size == 0 {
-    @transitive(left, shared, right)
   }
 }

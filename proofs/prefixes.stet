@@ -36,15 +36,12 @@ proof fn Independence.split_at_prefix(self, prefix: [Action], whole: [Action]) {
   claim @equivalent(whole, prefix + without_each(whole, prefix)), prefix.size <= whole.size
 
   named = without_each(whole, prefix)
-  unfold @is_prefix(prefix, whole)
   prove every rest: Sequence<Action> {
     if @equivalent(whole, prefix + rest.actions) { @equivalent(whole, prefix + named) }
   } by {
     @rest_is_unique(whole, prefix, rest.actions)
     @replace_rest(whole, prefix, rest.actions, named)
   }
-
-  @symmetric(whole, prefix + named)
 }
 
 proof fn Independence.replace_rest(
@@ -59,14 +56,6 @@ proof fn Independence.replace_rest(
 
   @prepend(prefix, u, v)
   @transitive(whole, prefix + u, prefix + v)
-}
-
-proof fn Independence.two_orders(self, whole: [Action], u: [Action], v: [Action]) {
-  require @equivalent(whole, u), @equivalent(whole, v)
-  claim @equivalent(u, v)
-
-  @symmetric(whole, u)
-  @transitive(u, whole, v)
 }
 
 // Being a prefix doesn't depend on the order that either sequence is given in.
@@ -85,10 +74,7 @@ pub proof fn Independence.reorder_whole(self, prefix: [Action], u: [Action], v: 
   require @equivalent(u, v), @is_prefix(prefix, u)
   claim @is_prefix(prefix, v)
 
-  rest = without_each(u, prefix)
   @split_at_prefix(prefix, u)
-  @two_orders(u, v, prefix + rest)
-  @prefix_by(v, prefix, rest)
 }
 
 proof fn Independence.prefix_after(self, shared: [Action], prefix: [Action], whole: [Action]) {
@@ -98,19 +84,15 @@ proof fn Independence.prefix_after(self, shared: [Action], prefix: [Action], who
     rest = without_each(whole, prefix)
     @split_at_prefix(prefix, whole)
     @prepend(shared, whole, prefix + rest)
-    @prefix_by(shared + whole, shared + prefix, rest)
   } else if @is_prefix(shared + prefix, shared + whole) {
     rest = without_each(shared + whole, shared + prefix)
-    @split_at_prefix(shared + prefix, shared + whole)
     @cancel(shared, whole, prefix + rest)
-    @prefix_by(whole, prefix, rest)
   }
 }
 
 proof fn Independence.empty_prefix(self, whole: [Action]) {
   claim @is_prefix([], whole)
 
-  @reflexive(whole)
   @prefix_by(whole, [], whole)
 }
 
@@ -129,8 +111,12 @@ proof fn Independence.prefix_by_leader(self, x: Action, rest: [Action], whole: [
     @move_to_front(whole, x)
     @symmetric(whole, moved)
     @prefix_after([x], rest, without_first(whole, x))
-    if @is_prefix([x] + rest, whole) { @reorder_whole([x] + rest, whole, moved) }
-    if @is_prefix([x] + rest, moved) { @reorder_whole([x] + rest, moved, whole) }
+
+    // Moving x to the front neither loses a prefix nor gains one.
+    prove @is_prefix([x] + rest, whole) == @is_prefix([x] + rest, moved) by {
+      if @is_prefix([x] + rest, whole) { @reorder_whole([x] + rest, whole, moved) }
+      if @is_prefix([x] + rest, moved) { @reorder_whole([x] + rest, moved, whole) }
+    }
   }
 }
 
@@ -171,12 +157,14 @@ proof fn Independence.shared_is_greatest(
     if @begins_both(rival.actions, left, right) { @is_prefix(rival.actions, overlap.shared) }
   } by {
     @reorder_whole(rival.actions, left, overlap.shared + overlap.left_rest)
+
+    // The rival has to begin both reordered sequences.
     @reorder_whole(rival.actions, right, overlap.shared + overlap.right_rest)
     @prefix_is_shared(rival.actions, overlap.shared, overlap.left_rest, overlap.right_rest)
   }
 
   @prefix_by(left, overlap.shared, overlap.left_rest)
-  @prefix_by(right, overlap.shared, overlap.right_rest)
+  @prefix_by(right, overlap.shared, overlap.right_rest)  // Each rest is its side's witness.
 }
 
 proof fn Independence.prefix_if_all_shared(
@@ -193,8 +181,6 @@ proof fn Independence.prefix_if_all_shared(
   if left_rest.size == 0 {
     @append(left, shared, right_rest)
     @symmetric(right, shared + right_rest)
-    @transitive(left + right_rest, shared + right_rest, right)
-    @symmetric(left + right_rest, right)
     @prefix_by(right, left, right_rest)
   } else if @is_prefix(left, right) {
     @reorder_prefix(left, shared + left_rest, right)

@@ -4,23 +4,14 @@ part of traces
 
 proof fn Independence.reached_by(self, u: [Action], positions: [Int]) {
   claim @equivalent(u, @after_swaps(u, positions))
-
-  swaps = Swaps { positions }
-  prove @after_swaps(u, swaps.positions) == @after_swaps(u, positions)
-  unfold @equivalent(u, @after_swaps(u, positions))
 }
 
-pub proof fn Independence.reflexive(self, u: [Action]) {
-  claim @equivalent(u, u)
-
-  @reached_by(u, [])
-}
+pub proof fn Independence.reflexive(self, u: [Action]) { claim @equivalent(u, u) }
 
 proof fn Independence.one_more_swap(self, u: [Action], v: [Action], at: Int) {
   require @equivalent(u, v)
   claim @equivalent(u, @after_swap(v, at))
 
-  unfold @equivalent(u, v)
   prove every swaps: Swaps {
     if @after_swaps(u, swaps.positions) == v { @equivalent(u, @after_swap(v, at)) }
   } by {
@@ -43,7 +34,6 @@ pub proof fn Independence.transitive(self, u: [Action], v: [Action], w: [Action]
   require @equivalent(u, v), @equivalent(v, w)
   claim @equivalent(u, w)
 
-  unfold @equivalent(v, w)
   prove every swaps: Swaps {
     if @after_swaps(v, swaps.positions) == w { @equivalent(u, w) }
   } by {
@@ -60,7 +50,6 @@ proof fn Independence.swaps_can_be_undone(self, u: [Action], positions: [Int]) {
     earlier = positions[..positions.size - 1]
     @swaps_can_be_undone(u, earlier)
     @one_more_swap(end, end, last)
-    prove @after_swap(end, last) == @after_swaps(u, earlier)
     @transitive(end, @after_swaps(u, earlier), u)
   }
 }
@@ -69,17 +58,11 @@ pub proof fn Independence.symmetric(self, u: [Action], v: [Action]) {
   require @equivalent(u, v)
   claim @equivalent(v, u), u.size == v.size
 
-  unfold @equivalent(u, v)
   prove every swaps: Swaps {
     if @after_swaps(u, swaps.positions) == v { @equivalent(v, u) }
   } by {
     @swaps_can_be_undone(u, swaps.positions)
   }
-}
-
-proof fn Independence.swap_inside(self, before: [Action], u: [Action], after: [Action], at: Int) {
-  require 0 <= at < u.size - 1
-  claim @after_swap(before + u + after, before.size + at) == before + @after_swap(u, at) + after
 }
 
 proof fn Independence.swaps_inside(
@@ -91,13 +74,11 @@ proof fn Independence.swaps_inside(
 ) {
   claim @equivalent(before + u + after, before + @after_swaps(u, positions) + after)
 
-  @reflexive(before + u + after)
   if positions.last() is some(last) {
     earlier = positions[..positions.size - 1]
     v = @after_swaps(u, earlier)
     @swaps_inside(before, u, after, earlier)
     if 0 <= last < v.size - 1 {
-      @swap_inside(before, v, after, last)
       @one_more_swap(before + u + after, before + v + after, before.size + last)
     }
   }
@@ -107,7 +88,6 @@ proof fn Independence.surround(self, before: [Action], u: [Action], v: [Action],
   require @equivalent(u, v)
   claim @equivalent(before + u + after, before + v + after)
 
-  unfold @equivalent(u, v)
   prove every swaps: Swaps {
     if @after_swaps(u, swaps.positions) == v { @equivalent(before + u + after, before + v + after) }
   } by {

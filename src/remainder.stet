@@ -99,11 +99,6 @@ fn Remainder.search_up_to(edit self, at: Size) -> Bool {
   var reached = max(@start, @searched.get(kind) else 0)
   while reached < at
       and (@is_removed[reached] or @independence.are_independent(@kinds[reached], kind)) {
-    invariant reached <= @sequence.size
-    invariant every i in 0..reached {
-      @is_removed[i] or @independence.independent_kinds(@kinds[i], kind)
-    }
-
     reached += 1
   }
 
@@ -116,8 +111,6 @@ fn Remainder.actions(self) -> List<Action> {
 
   var actions = List<Action>()
   for at, action in @sequence {
-    invariant actions == kept(@sequence, @is_removed, at)
-
     if not @is_removed[at] { actions.push(action) }
   }
 

@@ -19,8 +19,6 @@ fn Independence.schedule(self, sequence: [Action]) -> List<List<Action>> {
       actions.size > 0 and actions == @in_round(sequence[..at], n)
     }
 
-    invariant every i in 0..at { @round_of(sequence, i) < rounds.size }
-
     kind = @kind_of(action)
     round = @first_free_round(last_rounds, kind)
     prove round == @round_of(sequence, at)
