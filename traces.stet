@@ -5,6 +5,8 @@
 
 pub module
 
+must only panic explicitly
+
 part src/independence, src/meaning, src/overlap, src/remainder, src/rounds
 part proofs/swaps, proofs/leading, proofs/remainder, proofs/overlap
 part proofs/prefixes, proofs/extensions, proofs/rounds, proofs/canonical
@@ -62,7 +64,9 @@ pub fn Trace.starts_with(self, prefix: Trace<Action, Kind>) -> Bool {
   require @independence == prefix.independence
   claim result == @independence.is_prefix(prefix.sequence, @sequence)
 
-  @strip_prefix(prefix) is not none
+  overlap = @independence.overlap(prefix.sequence, @sequence)
+  proof @independence.prefix_if_all_shared(prefix.sequence, @sequence, overlap)
+  overlap.left_rest.is_empty()
 }
 
 // Returns what follows a prefix, or none if this trace doesn't start with it.

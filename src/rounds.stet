@@ -32,10 +32,10 @@ fn Independence.schedule(self, sequence: [Action]) -> List<List<Action>> {
 }
 
 // The earliest round for an action of this kind, given the last round that each kind is in so far.
-fn Independence.first_free_round(self, last_rounds: Map<Kind, Size>, kind: Kind) -> Size {
+fn Independence.first_free_round(self, last_rounds: Map<Kind, Size>, kind: Kind) -> Int {
   claim @is_first_free(last_rounds, kind, result)
 
-  var free: Size = 0
+  var free = 0
   for earlier, round in last_rounds {
     if round >= free and not @are_independent(earlier, kind) { free = round + 1 }
   }
