@@ -21,13 +21,25 @@ test "joining an empty trace changes nothing" {
   expect letters("").concat(letters("ac")).concat(letters("")) == letters("ac")
 }
 
-test "traces of different declarations are unequal, and can't be joined" {
+type Call = concat | starts_with | strip_prefix | common_prefix | common_extension
+
+fn mix_declarations(call: Call) {
+  (a, b) = (letters("a"), strict_letters("a"))
+  match call {
+    :concat => _ = a.concat(b)
+    :starts_with => _ = a.starts_with(b)
+    :strip_prefix => _ = a.strip_prefix(b)
+    :common_prefix => _ = a.common_prefix(b)
+    :common_extension => _ = a.common_extension(b)
+  }
+}
+
+test "traces of different declarations are unequal, and can't be combined" {
   expect letters("a") != strict_letters("a")
 
+  call = each(Call.all)
   sim.allow_panics(1)
-  expect tasks.isolated(
-    () => letters("a").concat(strict_letters("a")).size()
-  ) fails tasks.StopReport { .. }
+  expect tasks.isolated(() => mix_declarations(call)) fails tasks.StopReport { .. }
 }
 
 test "short traces are equal exactly when swaps lead from one to the other" {
@@ -54,4 +66,17 @@ test "concat and push add actions at the end" (world: World, first: Sequence, se
   var pushed = world.trace(first)
   for action in second { pushed.push(action) }
   expect pushed == whole
+}
+
+test "every order of a trace gives equal answers" (world: World, log: Sequence, second: Sequence) {
+  original = world.trace(log)
+  other = world.trace(second)
+  for order in world.orders(log) {
+    same = world.trace(order)
+    expect same.concat(other) == original.concat(other)
+    expect same.strip_prefix(other) == original.strip_prefix(other)
+    expect other.strip_prefix(same) == other.strip_prefix(original)
+    expect other.common_prefix(same) == original.common_prefix(other)
+    expect other.common_extension(same) == original.common_extension(other)
+  }
 }

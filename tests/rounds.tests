@@ -18,6 +18,14 @@ test "rounds are the model's, in every order" (world: World, sequence: Sequence)
   for order in world.orders(sequence) { expect world.trace(order).rounds() == expected }
 }
 
+test "a key sorts each round, in every order" (world: World, sequence: Sequence) {
+  expected = world.rounds(sequence).map(round => round.reversed())
+  for order in world.orders(sequence) {
+    expect world.trace(order).rounds_by(action => -action) == expected
+    expect world.trace(order).actions_by(action => -action) == expected.flat_map(round => round)
+  }
+}
+
 test "the canonical sequence picks one order of each short trace" {
   world = World { pair_bits: each(0..64) }
   for sequence in all_sequences(4) {
