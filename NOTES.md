@@ -13,3 +13,8 @@
 5. The common prefix begins both traces, and whatever else begins both begins it too.
 6. The common extension is found whenever any history extends both traces, and it begins every such history.
 7. No answer depends on which of a trace's orders it was made from.
+
+## Other rules
+- Two declarations are the same if they have the same `kind_of`, and the same pairs in any order or the same rule with equal stored arguments. A rule never equals a list of pairs, even if they agree on every kind.
+- A rule or a `kind_of` that stores a NaN isn't equal to itself, so its traces are never equal and can't be combined.
+- An empty trace has no rounds.
