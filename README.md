@@ -46,6 +46,7 @@ Make the traces that you combine from one `Independence`. Traces of different on
 For n actions of k different kinds, a call takes O(n k) time and O(n) memory, apart from sorting the rounds and comparing the two declarations. So keep amounts and timestamps out of a kind. A million actions of ten kinds take about a tenth of a second.
 
 ## What's proved
+Of traces that were made from one `Independence`:
 - Two traces are equal exactly when swaps of independent neighbors turn one into the other.
 - Each action is in a later round than every earlier action that it depends on, and in the earliest such round. No round is empty, or has two actions that depend on each other.
 - Two traces have the same `rounds()` exactly when they're equal, and running the rounds, each in any order, gives the same trace again.

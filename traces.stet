@@ -53,17 +53,17 @@ pub fn Trace.push(edit self, take action: Action) {
 
 // Returns this trace followed by another.
 pub fn Trace.concat(self, next: Trace<Action, Kind>) -> Trace<Action, Kind> {
-  require @independence == next.independence
   claim result.sequence == @sequence + next.sequence, identical(result.independence, @independence)
 
+  @check_same_independence(next)
   @independence.trace(@sequence + next.sequence)
 }
 
 // Whether this trace is `prefix` followed by something, which may be empty.
 pub fn Trace.starts_with(self, prefix: Trace<Action, Kind>) -> Bool {
-  require @independence == prefix.independence
   claim result == @independence.is_prefix(prefix.sequence, @sequence)
 
+  @check_same_independence(prefix)
   overlap = @independence.overlap(prefix.sequence, @sequence)
   proof @independence.prefix_if_all_shared(prefix.sequence, @sequence, overlap)
   overlap.left_rest.is_empty()
@@ -71,7 +71,6 @@ pub fn Trace.starts_with(self, prefix: Trace<Action, Kind>) -> Bool {
 
 // Returns what follows a prefix, or none if this trace doesn't start with it.
 pub fn Trace.strip_prefix(self, prefix: Trace<Action, Kind>) -> Trace<Action, Kind>? {
-  require @independence == prefix.independence
   claim (result is not none) == @independence.is_prefix(prefix.sequence, @sequence)
   claim if result is some(rest) {
     @independence.equivalent(prefix.sequence + rest.sequence, @sequence)
@@ -79,6 +78,7 @@ pub fn Trace.strip_prefix(self, prefix: Trace<Action, Kind>) -> Trace<Action, Ki
 
   claim if result is some(rest) { identical(rest.independence, @independence) }
 
+  @check_same_independence(prefix)
   overlap = @independence.overlap(prefix.sequence, @sequence)
   proof @independence.prefix_if_all_shared(prefix.sequence, @sequence, overlap)
   if not overlap.left_rest.is_empty() { return none }
@@ -87,7 +87,6 @@ pub fn Trace.strip_prefix(self, prefix: Trace<Action, Kind>) -> Trace<Action, Ki
 
 // Returns the greatest trace that both start with.
 pub fn Trace.common_prefix(self, other: Trace<Action, Kind>) -> Trace<Action, Kind> {
-  require @independence == other.independence
   claim identical(result.independence, @independence)
   claim @independence.begins_both(result.sequence, @sequence, other.sequence)
   claim every rival: Sequence<Action> {
@@ -96,6 +95,7 @@ pub fn Trace.common_prefix(self, other: Trace<Action, Kind>) -> Trace<Action, Ki
     }
   }
 
+  @check_same_independence(other)
   overlap = @independence.overlap(@sequence, other.sequence)
   proof @independence.shared_is_greatest(@sequence, other.sequence, overlap)
   @independence.trace(overlap.shared)
@@ -103,7 +103,6 @@ pub fn Trace.common_prefix(self, other: Trace<Action, Kind>) -> Trace<Action, Ki
 
 // Returns the shortest trace that starts with both, or none if they conflict and no trace does.
 pub fn Trace.common_extension(self, other: Trace<Action, Kind>) -> Trace<Action, Kind>? {
-  require @independence == other.independence
   claim if result is some(found) {
     identical(found.independence, @independence)
       and @independence.extends_both(found.sequence, @sequence, other.sequence)
@@ -115,6 +114,7 @@ pub fn Trace.common_extension(self, other: Trace<Action, Kind>) -> Trace<Action,
     }
   }
 
+  @check_same_independence(other)
   overlap = @independence.overlap(@sequence, other.sequence)
   proof {
     @independence.extension_exists(@sequence, other.sequence, overlap)
@@ -181,4 +181,12 @@ pub fn Trace.actions_by<Action: Key + Copy + Owned, Kind: Key + Copy + Owned, So
   rounds = @rounds_by(key)
   proof @independence.rounds_replay(@sequence, rounds)
   rounds.flat_map(round => round)
+}
+
+// Traces of different declarations have no right answer when they're combined. This isn't a
+// `require`, since importers would be warned at each call that its test runs a loop.
+fn Trace.check_same_independence(self, other: Trace<Action, Kind>) {
+  if @independence != other.independence {
+    panic("these traces were made from different declarations of independence")
+  }
 }
