@@ -4,6 +4,7 @@
 - **May a kind be independent of itself?** The textbook says no, and SPEC.md doesn't say. Here it may, since "reads swap with reads" is what many users will declare first. Two such actions, even equal ones, can then share a round. A kind that isn't declared so depends on itself.
 - **What extends two histories that conflict?** Nothing does, as when one begins with `a`, the other with `b`, and those can't swap. The answer is then none.
 - **In what order are a round's actions?** SPEC.md asks for a canonical form, and gives no order. Here they're sorted, by their own order or by a key that the caller gives.
+- **What if that key ties?** Two different actions of one round then have no order but the log's, which rule 7 forbids, and Stet has no order for variants to fall back on. So the call fails with `TiedKeys`.
 
 ## Rules that must always hold
 1. Two traces are equal exactly when swaps of independent neighbors turn one sequence into the other.
@@ -17,4 +18,5 @@
 ## Other rules
 - Two declarations are the same if they have the same `kind_of`, and the same pairs in any order or the same rule with equal stored arguments. A rule never equals a list of pairs, even if they agree on every kind.
 - A rule or a `kind_of` that stores a NaN isn't equal to itself, so its traces are never equal and can't be combined.
+- Sort keys that hold a NaN go last in their round, and all tie with each other.
 - An empty trace has no rounds.

@@ -39,7 +39,7 @@ An action can be any value that could be a Map's key. `kind_of` gives its kind, 
 | `a.common_extension(b)` | Returns the shortest history that starts with both, or none if they conflict. |
 | `a.rounds()` | Returns the canonical form: sorted rounds of actions that can run together. |
 | `a.actions()` | Returns those rounds as one list, which can stand for the trace in a Map or a Set. |
-| `a.rounds_by(key)`, `a.actions_by(key)` | Do the same for actions that have no `<`, such as variants. They're canonical only if different actions have different keys. |
+| `a.rounds_by(key)`, `a.actions_by(key)` | Do the same for actions that have no `<`, such as variants. They fail with `TiedKeys` if two different actions in one round have the same key. |
 
 Make the traces that you combine from one `Independence`. Traces of different ones are never equal, and combining them panics.
 

@@ -133,30 +133,33 @@ pub fn Trace.rounds<Action: Key + Copy + Owned + Ordered, Kind: Key + Copy + Own
   claim @independence.are_rounds(@sequence, result)
   claim every round in result { round.is_sorted() }
 
-  @rounds_by(itself)
-}
-
-// Like `rounds`, for actions that have no order of their own, such as variants. It's canonical only
-// if different actions have different keys, since those that tie may come in either order.
-pub fn Trace.rounds_by<Action: Key + Copy + Owned, Kind: Key + Copy + Owned, SortKey: Ordered>(
-  self,
-  key: fn(Action) -> SortKey,
-) -> List<List<Action>> {
-  claim @independence.are_rounds(@sequence, result)
-
   // Nothing runs at the same time as an action that it depends on.
   claim every round in result { @independence.can_run_together(round) }
 
-  rounds = @independence.schedule(@sequence).map(round => round.sorted_by(key))
-  prove every n, round in rounds { @independence.can_run_together(round) } by {
-    @independence.round_runs_together(@sequence, n)
-    permutation_all_pairs(
-      round,
-      @independence.in_round(@sequence, n),
-      (a, b) => @independence.independent(a, b),
-    )
+  @independence.sorted_rounds(@sequence, itself)
+}
+
+// A key didn't tell two different actions of one round apart, so they have no canonical order.
+pub data TiedKeys {}
+
+TiedKeys is Shown {
+  fn text(self) -> LogLine { "two different actions in one round have the same sort key" }
+}
+
+// Like `rounds`, for actions that have no order of their own, such as variants. It fails if the
+// keys of two different actions in one round tie, since equal traces could then give different
+// answers.
+pub fn Trace.rounds_by<Action: Key + Copy + Owned, Kind: Key + Copy + Owned, SortKey: Ordered>(
+  self,
+  key: fn(Action) -> SortKey,
+) -> List<List<Action>> fails TiedKeys {
+  claim if succeeds { @independence.are_rounds(@sequence, result) }
+  claim if succeeds {
+    every round in result { @independence.can_run_together(round) }
   }
 
+  rounds = @independence.sorted_rounds(@sequence, key)
+  if rounds.any(round => has_tied_neighbors(round, key)) { fail TiedKeys {} }
   rounds
 }
 
@@ -171,12 +174,12 @@ pub fn Trace.actions<Action: Key + Copy + Owned + Ordered, Kind: Key + Copy + Ow
   rounds.flat_map(round => round)
 }
 
-// Returns the actions of `rounds_by` in one list.
+// Returns the actions of `rounds_by` in one list, and fails when that does.
 pub fn Trace.actions_by<Action: Key + Copy + Owned, Kind: Key + Copy + Owned, SortKey: Ordered>(
   self,
   key: fn(Action) -> SortKey,
-) -> List<Action> {
-  claim @independence.equivalent(@sequence, result)
+) -> List<Action> fails TiedKeys {
+  claim if succeeds { @independence.equivalent(@sequence, result) }
 
   rounds = @rounds_by(key)
   proof @independence.rounds_replay(@sequence, rounds)

@@ -2,7 +2,7 @@ import system { FakeStdout }
 
 test "north merges with south, and conflicts with west" {
   var stdout = FakeStdout.new()
-  with Console = edit stdout { main() }
+  with Console = edit stdout { expect main() == 0 }
   expect stdout.out.utf8_lossy() == """
     Breakfast: [["boil", "toast"], ["brew"], ["eat"]]
     North and its replay are the same run: true

@@ -42,3 +42,38 @@ fn Independence.first_free_round(self, last_rounds: Map<Kind, Size>, kind: Kind)
 
   free
 }
+
+// Sorts each round. Actions whose keys tie stay in the order of the sequence.
+fn Independence.sorted_rounds<Action: Key + Copy + Owned, Kind: Key + Copy + Owned, SortKey: Ordered>(
+  self,
+  sequence: [Action],
+  key: fn(Action) -> SortKey,
+) -> List<List<Action>> {
+  claim @are_rounds(sequence, result)
+  claim every round in result { @can_run_together(round) }
+
+  rounds = @schedule(sequence).map(round => round.sorted_by(key))
+  prove every n, round in rounds { @can_run_together(round) } by {
+    @round_runs_together(sequence, n)
+    permutation_all_pairs(round, @in_round(sequence, n), (a, b) => @independent(a, b))
+  }
+
+  rounds
+}
+
+// Whether two different actions that are next to each other have keys that tie.
+fn has_tied_neighbors<Action: Key, SortKey: Ordered>(
+  round: [Action],
+  key: fn(Action) -> SortKey,
+) -> Bool {
+  keys = round.map(key)
+  for at in 1..round.size {
+    if keys_tie(keys[at - 1], keys[at]) and round[at - 1] != round[at] { return true }
+  }
+
+  false
+}
+
+// A key that holds a NaN isn't equal to itself. A sort puts all of those last, as if they were
+// equal.
+fn keys_tie<SortKey: Ordered>(a: SortKey, b: SortKey) -> Bool { a == b or (a != a and b != b) }
