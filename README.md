@@ -50,6 +50,7 @@ Of traces that were made from one `Independence`:
 - Two traces are equal exactly when swaps of independent neighbors turn one into the other.
 - Each action is in a later round than every earlier action that it depends on, and in the earliest such round. No round is empty, or has two actions that depend on each other.
 - Two traces have the same `rounds()` exactly when they're equal, and running the rounds, each in any order, gives the same trace again.
+- The same holds of `rounds_by` and `actions_by`, whose rounds are sorted by the key. They fail exactly when two different actions of a round tie, whichever order the trace was made from.
 - A prefix can be removed exactly when some reordering begins with it, and putting it back restores an equal trace. Joining two traces and removing the first leaves the second.
 - The common prefix begins both traces, and whatever else begins both begins it too.
 - The common extension starts with both traces. It's found whenever any history does, and begins every such history.
@@ -57,4 +58,4 @@ Of traces that were made from one `Independence`:
 
 The proofs cover any length and any declaration, for calls that return, since your own functions could panic. They're checked with Int actions and kinds, and with the demo's types for the calls that it makes. src/meaning.stet defines their terms, proved.stet has the laws about several calls, and proofs/ has the lemmas.
 
-Only tested: the order within a round of `rounds_by`, and that the calls end and are fast (test/large.stet). The tests also compare the package with a model that lists every reordering. That two traces have the same declaration is checked on every call that combines them.
+Only tested: that the calls end and are fast (test/large.stet). The tests also compare the package with a model that lists every reordering. That two traces have the same declaration is checked on every call that combines them.

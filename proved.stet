@@ -65,3 +65,50 @@ pub fn compare_forms(independence: Declaration, u: [Int], v: [Int]) -> (Bool, Bo
 
   (left_rounds == right_rounds, left_actions == right_actions)
 }
+
+// The same goes for the forms that any key sorts, if it isn't refused.
+pub fn compare_forms_by(
+  independence: Declaration,
+  u: [Int],
+  v: [Int],
+  take key: fn(Int) -> Int,
+) -> (Bool, Bool) {
+  claim fails == (independence.has_tie(u, key) or independence.has_tie(v, key))
+  claim if succeeds {
+    result.0 == independence.equivalent(u, v) and result.1 == independence.equivalent(u, v)
+  }
+
+  left = independence.trace(u)
+  right = independence.trace(v)
+  (left_rounds, right_rounds) = (left.rounds_by(key), right.rounds_by(key))
+  (left_actions, right_actions) = (left.actions_by(key), right.actions_by(key))
+  prove left_actions == traces.flattened(left_rounds)
+  prove right_actions == traces.flattened(right_rounds)
+  proof if independence.equivalent(u, v) {
+    independence.same_sorted_rounds(u, v, left_rounds, right_rounds, key)
+  } else if left_actions == right_actions {
+    independence.symmetric(v, left_actions)
+    independence.transitive(u, left_actions, v)
+  }
+
+  (left_rounds == right_rounds, left_actions == right_actions)
+}
+
+// If a key is accepted for one order of a trace, it's accepted for every other.
+pub fn key_suits_every_order(
+  independence: Declaration,
+  u: [Int],
+  v: [Int],
+  take key: fn(Int) -> Int,
+) {
+  claim succeeds
+
+  left = independence.trace(u)
+  right = independence.trace(v)
+  if left != right { return }
+
+  proof independence.same_ties(u, v, key)
+  _ = left.rounds_by(key) catch _ { return }
+  _ = right.rounds_by(key)
+  _ = right.actions_by(key)
+}

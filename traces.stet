@@ -9,7 +9,7 @@ must only panic explicitly
 
 part src/independence, src/meaning, src/overlap, src/remainder, src/rounds
 part proofs/swaps, proofs/leading, proofs/remainder, proofs/overlap
-part proofs/prefixes, proofs/extensions, proofs/rounds, proofs/canonical
+part proofs/prefixes, proofs/extensions, proofs/rounds, proofs/canonical, proofs/ties
 
 // A sequence of actions, up to swaps of independent neighbors. It keeps just one of its orders,
 // which callers aren't shown.
@@ -153,12 +153,14 @@ pub fn Trace.rounds_by<Action: Key + Copy + Owned, Kind: Key + Copy + Owned, Sor
   self,
   key: fn(Action) -> SortKey,
 ) -> List<List<Action>> fails TiedKeys {
-  claim if succeeds { @independence.are_rounds(@sequence, result) }
+  claim fails == @independence.has_tie(@sequence, key)
+  claim if succeeds { @independence.are_sorted_rounds(@sequence, result, key) }
   claim if succeeds {
     every round in result { @independence.can_run_together(round) }
   }
 
   rounds = @independence.sorted_rounds(@sequence, key)
+  proof @independence.ties_are_found(@sequence, rounds, key)
   if rounds.any(round => has_tied_neighbors(round, key)) { fail TiedKeys {} }
   rounds
 }
@@ -179,9 +181,22 @@ pub fn Trace.actions_by<Action: Key + Copy + Owned, Kind: Key + Copy + Owned, So
   self,
   key: fn(Action) -> SortKey,
 ) -> List<Action> fails TiedKeys {
+  claim fails == @independence.has_tie(@sequence, key)
   claim if succeeds { @independence.equivalent(@sequence, result) }
+  claim if succeeds {
+    every sorted: List<List<Action>> {
+      if @independence.are_sorted_rounds(@sequence, sorted, key) { result == flattened(sorted) }
+    }
+  }
 
   rounds = @rounds_by(key)
+  prove every sorted: List<List<Action>> {
+    if @independence.are_sorted_rounds(@sequence, sorted, key) { sorted == rounds }
+  } by {
+    @independence.reflexive(@sequence)
+    @independence.same_sorted_rounds(@sequence, @sequence, sorted, rounds, key)
+  }
+
   proof @independence.rounds_replay(@sequence, rounds)
   rounds.flat_map(round => round)
 }

@@ -18,11 +18,12 @@ fn are_independent(a: Kind, b: Kind) -> Bool {
   a.account != b.account or (a.is_deposit and b.is_deposit)
 }
 
+// No two events have the same description, so as a sort key it never ties.
+fn describe(event: Event) -> Text { "{event}" }
+
 fn print_rounds(title: Str, history: Trace<Event, Kind>) {
   Console.print("{title}:")
-  for index, round in history.rounds_by(event => "{event}") {
-    Console.print("  round {index + 1}: {round}")
-  }
+  for index, round in history.rounds_by(describe) { Console.print("  round {index + 1}: {round}") }
 }
 
 fn print_merged(a: Trace<Event, Kind>, b: Trace<Event, Kind>) {

@@ -100,6 +100,58 @@ pub spec fn Independence.can_run_together(self, actions: [Action]) -> Bool {
   }
 }
 
+// Whether these are the rounds, and the key alone decides the order of each.
+pub spec fn Independence.are_sorted_rounds<Action: Key + Copy + Owned, Kind: Key + Copy + Owned, SortKey: Ordered>(
+  self,
+  sequence: [Action],
+  rounds: [List<Action>],
+  key: fn(Action) -> SortKey,
+) -> Bool {
+  @are_rounds(sequence, rounds)
+    and every round in rounds { is_sorted_by(round, key) and not any_tie(round, key) }
+}
+
+// Whether two different actions, anywhere in one round, have keys that tie.
+pub spec fn Independence.has_tie<Action: Key + Copy + Owned, Kind: Key + Copy + Owned, SortKey: Ordered>(
+  self,
+  sequence: [Action],
+  key: fn(Action) -> SortKey,
+) -> Bool {
+  any round: Size { any_tie(@in_round(sequence, round), key) }
+}
+
+pub spec fn any_tie<Action: Key + Copy + Owned, SortKey: Ordered>(
+  actions: [Action],
+  key: fn(Action) -> SortKey,
+) -> Bool {
+  any a in actions {
+    any b in actions { are_tied(a, b, key) }
+  }
+}
+
+pub spec fn are_tied<Action: Key + Copy + Owned, SortKey: Ordered>(
+  a: Action,
+  b: Action,
+  key: fn(Action) -> SortKey,
+) -> Bool {
+  opaque
+  a != b and not sorts_before(key(a), key(b)) and not sorts_before(key(b), key(a))
+}
+
+pub spec fn is_sorted_by<Action: Key + Copy + Owned, SortKey: Ordered>(
+  actions: [Action],
+  key: fn(Action) -> SortKey,
+) -> Bool {
+  every j in 0..actions.size {
+    every i in 0..j { not sorts_before(key(actions[j]), key(actions[i])) }
+  }
+}
+
+// The order of a sort, where a key that holds a NaN, and so isn't equal to itself, goes last.
+pub spec fn sorts_before<SortKey: Ordered>(a: SortKey, b: SortKey) -> Bool {
+  a == a and (b != b or a < b)
+}
+
 pub spec fn flattened<Action: Key + Copy + Owned>(rounds: [List<Action>]) -> [Action] {
   claim result == rounds.flat_map(round => round)
 

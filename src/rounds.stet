@@ -50,7 +50,7 @@ fn Independence.sorted_rounds<Action: Key + Copy + Owned, Kind: Key + Copy + Own
   key: fn(Action) -> SortKey,
 ) -> List<List<Action>> {
   claim @are_rounds(sequence, result)
-  claim every round in result { @can_run_together(round) }
+  claim every round in result { is_sorted_by(round, key) and @can_run_together(round) }
 
   rounds = @schedule(sequence).map(round => round.sorted_by(key))
   prove every n, round in rounds { @can_run_together(round) } by {
@@ -62,10 +62,12 @@ fn Independence.sorted_rounds<Action: Key + Copy + Owned, Kind: Key + Copy + Own
 }
 
 // Whether two different actions that are next to each other have keys that tie.
-fn has_tied_neighbors<Action: Key, SortKey: Ordered>(
+fn has_tied_neighbors<Action: Key + Copy + Owned, SortKey: Ordered>(
   round: [Action],
   key: fn(Action) -> SortKey,
 ) -> Bool {
+  claim result == neighbors_tie(round, key)
+
   keys = round.map(key)
   for at in 1..round.size {
     if keys_tie(keys[at - 1], keys[at]) and round[at - 1] != round[at] { return true }

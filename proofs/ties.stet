@@ -1,0 +1,133 @@
+part of traces
+
+// To find a tie anywhere in a round, it's enough to sort the round and look at neighbors.
+
+spec fn neighbors_tie<Action: Key + Copy + Owned, SortKey: Ordered>(
+  round: [Action],
+  key: fn(Action) -> SortKey,
+) -> Bool {
+  any at in 1..round.size { are_tied(round[at - 1], round[at], key) }
+}
+
+// A key that's sorted between two that tie is tied with both.
+proof fn tie_spreads<SortKey: Ordered>(a: SortKey, b: SortKey, c: SortKey) {
+  require not sorts_before(b, a), not sorts_before(c, b)
+  claim sorts_before(a, c) or not (sorts_before(a, b) or sorts_before(b, c))
+}
+
+proof fn tie_has_neighbors<Action: Key + Copy + Owned, SortKey: Ordered>(
+  round: [Action],
+  key: fn(Action) -> SortKey,
+  i: Int,
+  j: Int,
+) {
+  require is_sorted_by(round, key), 0 <= i <= j < round.size
+  decreases j
+  claim if are_tied(round[i], round[j], key) { neighbors_tie(round, key) }
+
+  if i < j {
+    tie_has_neighbors(round, key, i, j - 1)
+    if i < j - 1 { tie_spreads(key(round[i]), key(round[j - 1]), key(round[j])) }
+    prove if are_tied(round[i], round[j], key) {
+      are_tied(round[i], round[j - 1], key) or are_tied(round[j - 1], round[j], key)
+    }
+  }
+}
+
+proof fn neighbors_are_enough<Action: Key + Copy + Owned, SortKey: Ordered>(
+  round: [Action],
+  key: fn(Action) -> SortKey,
+) {
+  require is_sorted_by(round, key)
+  claim any_tie(round, key) == neighbors_tie(round, key)
+
+  prove every i, a in round {
+    every j, b in round {
+      if are_tied(a, b, key) { neighbors_tie(round, key) }
+    }
+  } by {
+    tie_has_neighbors(round, key, min(i, j), max(i, j))
+  }
+}
+
+proof fn reordering_keeps_tie<Action: Key + Copy + Owned, SortKey: Ordered>(
+  u: [Action],
+  v: [Action],
+  key: fn(Action) -> SortKey,
+) {
+  require is_permutation(u, v)
+  claim any_tie(u, key) == any_tie(v, key)
+
+  permutation_all_pairs(u, v, (a, b) => not are_tied(a, b, key))
+}
+
+proof fn Independence.ties_are_found<Action: Key + Copy + Owned, Kind: Key + Copy + Owned, SortKey: Ordered>(
+  self,
+  sequence: [Action],
+  rounds: [List<Action>],
+  key: fn(Action) -> SortKey,
+) {
+  require @are_rounds(sequence, rounds), every round in rounds { is_sorted_by(round, key) }
+  claim @has_tie(sequence, key) == any round in rounds { neighbors_tie(round, key) }
+
+  prove every n, round in rounds {
+    any_tie(@in_round(sequence, n), key) == neighbors_tie(round, key)
+  } by {
+    neighbors_are_enough(round, key)
+    reordering_keeps_tie(round, @in_round(sequence, n), key)
+  }
+
+  prove every n: Size {
+    if n >= rounds.size { @in_round(sequence, n).size == 0 }
+  } by {
+    @later_round_is_empty(sequence, sequence.size, n)
+  }
+}
+
+// Equivalent sequences have a tie or don't, alike.
+pub proof fn Independence.same_ties<Action: Key + Copy + Owned, Kind: Key + Copy + Owned, SortKey: Ordered>(
+  self,
+  u: [Action],
+  v: [Action],
+  key: fn(Action) -> SortKey,
+) {
+  require @equivalent(u, v)
+  claim @has_tie(u, key) == @has_tie(v, key)
+
+  prove every n: Size {
+    any_tie(@in_round(u, n), key) == any_tie(@in_round(v, n), key)
+  } by {
+    @same_round(u, v, n)
+    reordering_keeps_tie(@in_round(u, n), @in_round(v, n), key)
+  }
+}
+
+// A round that has no tie has only one sorted order.
+proof fn only_sorted_order<Action: Key + Copy + Owned, SortKey: Ordered>(
+  u: [Action],
+  v: [Action],
+  key: fn(Action) -> SortKey,
+) {
+  require is_permutation(u, v), is_sorted_by(u, key), is_sorted_by(v, key), not any_tie(v, key)
+  claim u == v
+
+  prove every i in 1..v.size { not are_tied(v[i - 1], v[i], key) }
+
+  permutation_sorted(u, v, (a, b) => sorts_before(key(a), key(b)))
+}
+
+// So equivalent sequences have exactly the same sorted rounds.
+pub proof fn Independence.same_sorted_rounds<Action: Key + Copy + Owned, Kind: Key + Copy + Owned, SortKey: Ordered>(
+  self,
+  u: [Action],
+  v: [Action],
+  of_u: [List<Action>],
+  of_v: [List<Action>],
+  key: fn(Action) -> SortKey,
+) {
+  require @equivalent(u, v), @are_sorted_rounds(u, of_u, key), @are_sorted_rounds(v, of_v, key)
+  claim of_u == of_v
+
+  @same_rounds(u, v, of_u, of_v)
+  prove every n, round in of_u { round == of_v[n] } by { only_sorted_order(round, of_v[n], key) }
+}
