@@ -46,7 +46,7 @@ Make the traces that you combine from one `Independence`. Traces of different on
 For n actions of k different kinds, a call takes O(n k) time and O(n) memory, apart from sorting the rounds and comparing the two declarations. So keep amounts and timestamps out of a kind. A million actions of ten kinds take about a tenth of a second.
 
 ## What's proved
-Of traces that were made from one `Independence`:
+Of traces that were made from one `Independence`, unless its functions store a NaN, which makes it unequal to itself:
 - Two traces are equal exactly when swaps of independent neighbors turn one into the other.
 - Each action is in a later round than every earlier action that it depends on, and in the earliest such round. No round is empty, or has two actions that depend on each other.
 - Two traces have the same `rounds()` exactly when they're equal, and running the rounds, each in any order, gives the same trace again.
@@ -54,6 +54,7 @@ Of traces that were made from one `Independence`:
 - A prefix can be removed exactly when some reordering begins with it, and putting it back restores an equal trace. Joining two traces and removing the first leaves the second.
 - The common prefix begins both traces, and whatever else begins both begins it too.
 - The common extension starts with both traces. It's found whenever any history does, and begins every such history.
+- Reordering either trace by such swaps gives an equal answer from every call.
 - No index or sum in the package goes out of range.
 
 The proofs cover any length and any declaration, for calls that return, since your own functions could panic. They're checked with Int actions and kinds, and with the demo's types for the calls that it makes. src/meaning.stet defines their terms, proved.stet has the laws about several calls, and proofs/ has the lemmas.

@@ -1,6 +1,6 @@
 // These laws are about several calls, which they make as an importer would. Each holds for any
 // declaration of independence. The file is only here for its proofs, and can't be imported.
-import ./traces { Independence }
+import ./traces { Independence, Sequence, flattened }
 
 type Declaration = Independence<Int, Int>
 
@@ -82,8 +82,8 @@ pub fn compare_forms_by(
   right = independence.trace(v)
   (left_rounds, right_rounds) = (left.rounds_by(key), right.rounds_by(key))
   (left_actions, right_actions) = (left.actions_by(key), right.actions_by(key))
-  prove left_actions == traces.flattened(left_rounds)
-  prove right_actions == traces.flattened(right_rounds)
+  prove left_actions == flattened(left_rounds)
+  prove right_actions == flattened(right_rounds)
   proof if independence.equivalent(u, v) {
     independence.same_sorted_rounds(u, v, left_rounds, right_rounds, key)
   } else if left_actions == right_actions {
@@ -111,4 +111,141 @@ pub fn key_suits_every_order(
   _ = left.rounds_by(key) catch _ { return }
   _ = right.rounds_by(key)
   _ = right.actions_by(key)
+}
+
+// A sequence, and another order that swaps can give it.
+pub data Reordered { original: List<Int>, swapped: List<Int> }
+
+pub spec fn is_reordered(independence: Declaration, orders: Reordered) -> Bool {
+  independence.equivalent(orders.original, orders.swapped)
+}
+
+// The remaining laws say that no answer depends on which order of a trace it was made from.
+pub fn size_and_push_ignore_order(independence: Declaration, log: Reordered, action: Int) -> Bool {
+  claim if is_reordered(independence, log) { result }
+
+  proof if is_reordered(independence, log) {
+    independence.symmetric(log.original, log.swapped)
+    independence.append(log.original, log.swapped, [action])
+  }
+
+  var first = independence.trace(log.original), second = independence.trace(log.swapped)
+  if first.size() != second.size() or first.is_empty() != second.is_empty() { return false }
+  first.push(action)
+  second.push(action)
+
+  // A declaration that stores a NaN isn't equal to itself, and nor are its traces.
+  (first == second) == (first.independence == independence)
+}
+
+pub fn starts_with_ignores_order(
+  independence: Declaration,
+  whole: Reordered,
+  prefix: Reordered,
+) -> Bool {
+  claim if is_reordered(independence, whole) and is_reordered(independence, prefix) { result }
+
+  first = independence.trace(whole.original).starts_with(independence.trace(prefix.original))
+  second = independence.trace(whole.swapped).starts_with(independence.trace(prefix.swapped))
+  proof if is_reordered(independence, whole) and is_reordered(independence, prefix) {
+    independence.same_prefixes(whole.original, whole.swapped, prefix.original)
+    independence.same_prefixes(prefix.original, prefix.swapped, whole.swapped)
+  }
+
+  first == second
+}
+
+pub fn strip_prefix_ignores_order(
+  independence: Declaration,
+  whole: Reordered,
+  prefix: Reordered,
+) -> Bool {
+  claim if is_reordered(independence, whole) and is_reordered(independence, prefix) { result }
+
+  first = independence.trace(whole.original).strip_prefix(independence.trace(prefix.original))
+  second = independence.trace(whole.swapped).strip_prefix(independence.trace(prefix.swapped))
+  proof if is_reordered(independence, whole) and is_reordered(independence, prefix) {
+    independence.same_prefixes(whole.original, whole.swapped, prefix.original)
+    independence.same_prefixes(prefix.original, prefix.swapped, whole.swapped)
+    if first is some(a) and second is some(b) {
+      (u, v) = (a.some_order(), b.some_order())
+      independence.transitive(prefix.original + u, whole.original, whole.swapped)
+      independence.append(prefix.original, prefix.swapped, v)
+      independence.transitive(prefix.original + v, prefix.swapped + v, whole.swapped)
+      independence.symmetric(prefix.original + v, whole.swapped)
+      independence.transitive(prefix.original + u, whole.swapped, prefix.original + v)
+      independence.cancel(prefix.original, u, v)
+    }
+  }
+
+  first == second
+}
+
+pub fn common_prefix_ignores_order(
+  independence: Declaration,
+  left: Reordered,
+  right: Reordered,
+) -> Bool {
+  claim if is_reordered(independence, left) and is_reordered(independence, right) { result }
+
+  first = independence.trace(left.original).common_prefix(independence.trace(right.original))
+  second = independence.trace(left.swapped).common_prefix(independence.trace(right.swapped))
+  proof if is_reordered(independence, left) and is_reordered(independence, right) {
+    same_prefixes_of_both(independence, left, right, first.some_order())
+    same_prefixes_of_both(independence, left, right, second.some_order())
+    (u, v) = (Sequence { actions: first.some_order() }, Sequence { actions: second.some_order() })
+
+    // Each is the greatest common prefix, so it starts with the other.
+    prove independence.is_prefix(u.actions, v.actions)
+      and independence.is_prefix(v.actions, u.actions)
+    independence.antisymmetric(first.some_order(), second.some_order())
+  }
+
+  first == second
+}
+
+pub fn common_extension_ignores_order(
+  independence: Declaration,
+  left: Reordered,
+  right: Reordered,
+) -> Bool {
+  claim if is_reordered(independence, left) and is_reordered(independence, right) { result }
+
+  first = independence.trace(left.original).common_extension(independence.trace(right.original))
+  second = independence.trace(left.swapped).common_extension(independence.trace(right.swapped))
+  proof if is_reordered(independence, left) and is_reordered(independence, right) {
+    if first is some(a) {
+      same_prefixes_of_both(independence, left, right, a.some_order())
+      rival = Sequence { actions: a.some_order() }
+      prove second is some(b) and independence.is_prefix(b.some_order(), rival.actions)
+    }
+
+    if second is some(b) {
+      same_prefixes_of_both(independence, left, right, b.some_order())
+      rival = Sequence { actions: b.some_order() }
+      prove first is some(a) and independence.is_prefix(a.some_order(), rival.actions)
+    }
+
+    if first is some(a) and second is some(b) {
+      independence.antisymmetric(a.some_order(), b.some_order())
+    }
+  }
+
+  first == second
+}
+
+proof fn same_prefixes_of_both(
+  independence: Declaration,
+  left: Reordered,
+  right: Reordered,
+  other: [Int],
+) {
+  require is_reordered(independence, left), is_reordered(independence, right)
+  claim independence.begins_both(other, left.original, right.original)
+    == independence.begins_both(other, left.swapped, right.swapped)
+  claim independence.extends_both(other, left.original, right.original)
+    == independence.extends_both(other, left.swapped, right.swapped)
+
+  independence.same_prefixes(left.original, left.swapped, other)
+  independence.same_prefixes(right.original, right.swapped, other)
 }

@@ -189,3 +189,26 @@ proof fn Independence.prefix_if_all_shared(
     @prefix_by_leader(left_rest[0], left_rest[1..], right_rest)
   }
 }
+
+// Equivalent sequences have the same prefixes, and are prefixes of the same sequences.
+pub proof fn Independence.same_prefixes(self, u: [Action], v: [Action], other: [Action]) {
+  require @equivalent(u, v)
+  claim @is_prefix(other, u) == @is_prefix(other, v), @is_prefix(u, other) == @is_prefix(v, other)
+
+  @symmetric(u, v)
+  if @is_prefix(other, u) { @reorder_whole(other, u, v) }
+  if @is_prefix(other, v) { @reorder_whole(other, v, u) }
+  if @is_prefix(u, other) { @reorder_prefix(u, v, other) }
+  if @is_prefix(v, other) { @reorder_prefix(v, u, other) }
+}
+
+// Two sequences that are prefixes of each other are equivalent.
+pub proof fn Independence.antisymmetric(self, u: [Action], v: [Action]) {
+  require @is_prefix(u, v), @is_prefix(v, u)
+  claim @equivalent(u, v)
+
+  @split_at_prefix(u, v)
+  @split_at_prefix(v, u)
+  @symmetric(u, v + without_each(u, v))
+  prove v + without_each(u, v) == v
+}
