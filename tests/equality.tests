@@ -1,6 +1,4 @@
-import sim
-import tasks
-import ./letters { letters, strict_letters }
+import ./letters { letters }
 import ./model { Sequence, World, all_sequences }
 
 test "only independent neighbors swap" {
@@ -19,27 +17,6 @@ test "repeats count" {
 test "joining an empty trace changes nothing" {
   expect letters("").is_empty() and not letters("a").is_empty()
   expect letters("").concat(letters("ac")).concat(letters("")) == letters("ac")
-}
-
-type Call = concat | starts_with | strip_prefix | common_prefix | common_extension
-
-fn mix_declarations(call: Call) {
-  (a, b) = (letters("a"), strict_letters("a"))
-  match call {
-    :concat => _ = a.concat(b)
-    :starts_with => _ = a.starts_with(b)
-    :strip_prefix => _ = a.strip_prefix(b)
-    :common_prefix => _ = a.common_prefix(b)
-    :common_extension => _ = a.common_extension(b)
-  }
-}
-
-test "traces of different declarations are unequal, and can't be combined" {
-  expect letters("a") != strict_letters("a")
-
-  call = each(Call.all)
-  sim.allow_panics(1)
-  expect tasks.isolated(() => mix_declarations(call)) fails tasks.StopReport { .. }
 }
 
 test "short traces are equal exactly when swaps lead from one to the other" {

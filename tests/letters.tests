@@ -6,8 +6,3 @@ pub fn letters(text: Str) -> Trace<Char, Char> {
   pairs = [('a', 'b'), ('b', 'c'), ('r', 'r')]
   Independence<Char, Char>.of_pairs(itself, pairs).trace(text.char_list())
 }
-
-// Here nothing can swap.
-pub fn strict_letters(text: Str) -> Trace<Char, Char> {
-  Independence<Char, Char>.of_pairs(itself, []).trace(text.char_list())
-}

@@ -1,0 +1,111 @@
+// When two declarations are the same, and what that means for their traces.
+import runtime
+import sim
+import tasks
+import traces { Independence, Trace, itself }
+
+type Declaration = Independence<Int, Int>
+
+fn remainder(action: Int, divisor: Int) -> Int { action % divisor }
+
+fn unchanged(action: Int) -> Int { action }
+
+fn are_apart(a: Int, b: Int, gap: F64) -> Bool { F64((a - b).abs()) >= gap }
+
+fn are_near(a: Int, b: Int, gap: F64) -> Bool { F64((a - b).abs()) < gap }
+
+fn are_both_in(kinds: Set<Int>, a: Int, b: Int) -> Bool { kinds.has(a) and kinds.has(b) }
+
+// The declarations in a group are the same, and differ from those in every other group.
+fn groups() -> List<List<Declaration>> {
+  [
+    [
+      Declaration.of_pairs(itself, [(0, 1), (2, 2)]),
+      Declaration.of_pairs(itself, [(2, 2), (1, 0), (0, 1)]),
+    ],
+    [Declaration.of_pairs(itself, [(0, 1)])],
+
+    // These have the same pairs as that one, and another `kind_of`, even if it gives the same
+    // kinds.
+    [Declaration.of_pairs(unchanged, [(0, 1)])],
+    [Declaration.of_pairs(remainder(_, 2), [(0, 1)])],
+    [Declaration.of_pairs(remainder(_, 3), [(0, 1)])],
+
+    // After the first, each changes a function or an argument that it stores.
+    [Declaration.of_rule(remainder(_, 3), are_apart(_, _, 1.0))],
+    [Declaration.of_rule(remainder(_, 3), are_apart(_, _, 2.0))],
+    [Declaration.of_rule(remainder(_, 3), are_near(_, _, 1.0))],
+    [Declaration.of_rule(remainder(_, 2), are_apart(_, _, 1.0))],
+    [Declaration.of_rule(itself, are_apart(_, _, 1.0))],
+
+    // Stored arguments only have to be equal.
+    [
+      Declaration.of_rule(itself, are_both_in(Set.of([0, 1]), _, _)),
+      Declaration.of_rule(itself, are_both_in(Set.of([1, 0]), _, _)),
+    ],
+
+    // Each rule here agrees on every kind with the pairs below it.
+    [Declaration.of_rule(itself, are_both_in(Set.of([2]), _, _))],
+    [Declaration.of_pairs(itself, [(2, 2)])],
+    [Declaration.of_rule(itself, are_both_in(Set(), _, _))],
+    [Declaration.of_pairs(itself, [])],
+  ]
+}
+
+type Call = concat | starts_with | strip_prefix | common_prefix | common_extension
+
+fn combine(call: Call, a: Trace<Int, Int>, b: Trace<Int, Int>) {
+  match call {
+    :concat => _ = a.concat(b)
+    :starts_with => _ = a.starts_with(b)
+    :strip_prefix => _ = a.strip_prefix(b)
+    :common_prefix => _ = a.common_prefix(b)
+    :common_extension => _ = a.common_extension(b)
+  }
+}
+
+fn expect_refused(a: Trace<Int, Int>, b: Trace<Int, Int>) {
+  expect a != b
+
+  sim.allow_panics(Call.all.size)
+  for call in Call.all {
+    expect tasks.isolated(() => combine(call, a, b)) fails tasks.StopReport { reason: :panic, .. }
+    expect runtime.last_stop()?.message
+      == "these traces were made from different declarations of independence"
+  }
+}
+
+test "a declaration that's made again is the same, and its traces combine" {
+  group = each(0..groups().size)
+  for first in groups()[group] {
+    for second in groups()[group] {
+      (a, b) = (first.trace([0, 1, 2]), second.trace([0, 1, 2]))
+      expect first == second and a == b
+      for call in Call.all { combine(call, a, b) }
+    }
+  }
+}
+
+test "traces of different declarations are unequal, and can't be combined" {
+  declarations = groups().map(group => group[0])
+  (i, j) = (each(0..declarations.size), each(0..declarations.size))
+  if i == j { return }
+
+  log = List.filled(each(0, 1), 0)
+  expect declarations[i] != declarations[j]
+  expect_refused(declarations[i].trace(log), declarations[j].trace(log))
+}
+
+fn is_above(action: Int, limit: F64) -> Int {
+  if F64(action) > limit { 1 } else { 0 }
+}
+
+test "a declaration that stores a NaN differs from itself" {
+  nan = 0.0 / 0.0
+  declaration = each(
+    Declaration.of_rule(itself, are_apart(_, _, nan)),
+    Declaration.of_pairs(is_above(_, nan), []),
+  )
+  expect_refused(declaration.trace([0, 1]), declaration.trace([0, 1]))
+  expect declaration.trace([0, 1]).rounds() == [[0], [1]]
+}
