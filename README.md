@@ -55,8 +55,10 @@ Of traces that were made from one `Independence`, unless its functions store a N
 - The common prefix begins both traces, and whatever else begins both begins it too.
 - The common extension starts with both traces. It's found whenever any history does, and begins every such history.
 - Reordering either trace by such swaps gives an equal answer from every call.
-- No index or sum in the package goes out of range.
+- No index or sum in the package goes out of range, and no call loops forever.
+
+What can swap is just what the pairs or the rule say, and no call combines traces whose declarations aren't equal. That last rule is checked on every call, which panics if it's broken.
 
 The proofs cover any length and any declaration, for calls that return, since your own functions could panic. They're checked with Int actions and kinds, and with the demo's types for the calls that it makes. src/meaning.stet defines their terms, proved.stet has the laws about several calls, and proofs/ has the lemmas.
 
-Only tested: that the calls end and are fast (test/large.stet). The tests also compare the package with a model that lists every reordering. That two traces have the same declaration is checked on every call that combines them.
+Only tested: which declarations are equal, and that the calls are fast (test/large.stet). The tests also compare the package with a model that lists every reordering.

@@ -4,6 +4,51 @@ import ./traces { Independence, Sequence, flattened }
 
 type Declaration = Independence<Int, Int>
 
+// What can swap is what the user declared, whatever their functions are.
+pub fn rule_decides_swaps(
+  take kind_of: fn(Int) -> Int,
+  take rule: fn(Int, Int) -> Bool,
+  a: Int,
+  b: Int,
+) -> Bool {
+  claim result == (rule(kind_of(a), kind_of(b)) and rule(kind_of(b), kind_of(a)))
+
+  Declaration.of_rule(kind_of, rule).can_swap(a, b)
+}
+
+pub fn pairs_decide_swaps(
+  take kind_of: fn(Int) -> Int,
+  pairs: [(Int, Int)],
+  a: Int,
+  b: Int,
+) -> Bool {
+  claim result == (pairs.has((kind_of(a), kind_of(b))) or pairs.has((kind_of(b), kind_of(a))))
+
+  Declaration.of_pairs(kind_of, pairs).can_swap(a, b)
+}
+
+// A trace counts all of its actions, however it was put together.
+pub fn count_actions(independence: Declaration, u: [Int], v: [Int], action: Int) -> Size {
+  claim result == u.size + v.size + 1
+
+  var whole = independence.trace(u).concat(independence.trace(v))
+  whole.push(action)
+  whole.size()
+}
+
+// No call loops forever.
+pub fn make_every_call(independence: Declaration, u: [Int], v: [Int], take key: fn(Int) -> Int) {
+  claim terminates
+
+  var left = independence.trace(u)
+  right = independence.trace(v)
+  _ = (left == right, left.size(), left.is_empty(), left.concat(right))
+  _ = (left.starts_with(right), left.strip_prefix(right))
+  _ = (left.common_prefix(right), left.common_extension(right))
+  left.push(0)
+  _ = (right.rounds(), right.actions(), right.rounds_by(key), right.actions_by(key))
+}
+
 // Removing a prefix and putting it back restores an equal trace.
 pub fn prefix_can_be_put_back(independence: Declaration, log: [Int], start: [Int]) -> Bool {
   claim result

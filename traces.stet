@@ -54,6 +54,7 @@ pub fn Trace.push(edit self, take action: Action) {
 // Returns this trace followed by another.
 pub fn Trace.concat(self, next: Trace<Action, Kind>) -> Trace<Action, Kind> {
   claim result.sequence == @sequence + next.sequence, identical(result.independence, @independence)
+  claim @independence == next.independence
 
   @check_same_independence(next)
   @independence.trace(@sequence + next.sequence)
@@ -62,6 +63,7 @@ pub fn Trace.concat(self, next: Trace<Action, Kind>) -> Trace<Action, Kind> {
 // Whether this trace is `prefix` followed by something, which may be empty.
 pub fn Trace.starts_with(self, prefix: Trace<Action, Kind>) -> Bool {
   claim result == @independence.is_prefix(prefix.sequence, @sequence)
+  claim @independence == prefix.independence
 
   @check_same_independence(prefix)
   overlap = @independence.overlap(prefix.sequence, @sequence)
@@ -77,6 +79,7 @@ pub fn Trace.strip_prefix(self, prefix: Trace<Action, Kind>) -> Trace<Action, Ki
   }
 
   claim if result is some(rest) { identical(rest.independence, @independence) }
+  claim @independence == prefix.independence
 
   @check_same_independence(prefix)
   overlap = @independence.overlap(prefix.sequence, @sequence)
@@ -94,6 +97,8 @@ pub fn Trace.common_prefix(self, other: Trace<Action, Kind>) -> Trace<Action, Ki
       @independence.is_prefix(rival.actions, result.sequence)
     }
   }
+
+  claim @independence == other.independence
 
   @check_same_independence(other)
   overlap = @independence.overlap(@sequence, other.sequence)
@@ -113,6 +118,8 @@ pub fn Trace.common_extension(self, other: Trace<Action, Kind>) -> Trace<Action,
       result is some(found) and @independence.is_prefix(found.sequence, rival.actions)
     }
   }
+
+  claim @independence == other.independence
 
   @check_same_independence(other)
   overlap = @independence.overlap(@sequence, other.sequence)
@@ -202,7 +209,8 @@ pub fn Trace.actions_by<Action: Key + Copy + Owned, Kind: Key + Copy + Owned, So
 }
 
 // Traces of different declarations have no right answer when they're combined. This isn't a
-// `require`, since importers would be warned at each call that its test runs a loop.
+// `require`, since importers would be warned at each call that its test runs a loop. Each caller
+// claims that it only returns if the declarations are the same.
 fn Trace.check_same_independence(self, other: Trace<Action, Kind>) {
   if @independence != other.independence {
     panic("these traces were made from different declarations of independence")
