@@ -1,5 +1,5 @@
 import ./letters { letters }
-import ./model { Sequence, World, all_sequences }
+import ./model { DeclaredBy, Sequence, World, all_sequences }
 
 test "only independent neighbors swap" {
   expect letters("abc") == letters("bac") and letters("bac") == letters("acb")
@@ -20,7 +20,7 @@ test "joining an empty trace changes nothing" {
 }
 
 test "short traces are equal exactly when swaps lead from one to the other" {
-  world = World { pair_bits: each(0..64) }
+  world = World { pair_bits: each(0..64), declared_by: each(DeclaredBy.all) }
   sequences = all_sequences(3)
   traces = sequences.map(sequence => world.trace(sequence))
   for i, left in sequences {

@@ -8,7 +8,8 @@ pub type Sequence = List<Action> where it.size <= 7
 
 // Each of the six pairs of kinds has a bit, which says whether it's independent.
 pub type PairBits = Int where 0 <= it < 64
-pub data World { pair_bits: PairBits }
+pub type DeclaredBy = pairs | rule
+pub data World { pair_bits: PairBits, declared_by: DeclaredBy }
 
 const all_pairs: List<(Int, Int)> = [(0, 0), (0, 1), (0, 2), (1, 1), (1, 2), (2, 2)]
 
@@ -23,8 +24,17 @@ fn World.pairs(self) -> List<(Int, Int)> {
   pairs
 }
 
+// The pairs list the smaller kind first. The other order is always allowed, so a call that asked
+// this rule in just one order would go wrong.
+fn is_allowed(pairs: [(Int, Int)], a: Int, b: Int) -> Bool { a > b or pairs.has((a, b)) }
+
 pub fn World.trace(self, sequence: [Action]) -> Trace<Action, Int> {
-  Independence<Action, Int>.of_pairs(kind_of, @pairs()).trace(sequence)
+  independence = match @declared_by {
+    :pairs => Independence<Action, Int>.of_pairs(kind_of, @pairs())
+    :rule => Independence<Action, Int>.of_rule(kind_of, is_allowed(@pairs(), _, _))
+  }
+
+  independence.trace(sequence)
 }
 
 pub fn World.can_swap(self, a: Action, b: Action) -> Bool {

@@ -1,5 +1,5 @@
 import ./letters { letters }
-import ./model { Sequence, World, all_sequences }
+import ./model { DeclaredBy, Sequence, World, all_sequences }
 
 test "a prefix needn't be at the front of the log" {
   expect letters("acb").strip_prefix(letters("b")) == letters("ac")
@@ -51,7 +51,7 @@ test "the common prefix is the model's longest" (world: World, left: Sequence, r
 }
 
 test "the common extension of short traces is the shortest that a search finds" {
-  world = World { pair_bits: each(0..64) }
+  world = World { pair_bits: each(0..64), declared_by: each(DeclaredBy.all) }
   histories = all_sequences(4).sorted_by(history => history.size)
   prefixes = histories.map(history => world.prefixes(history))
   for left in all_sequences(2) {

@@ -1,6 +1,6 @@
 import traces { Independence, TiedKeys, itself }
 import ./letters { letters }
-import ./model { Sequence, World, all_sequences }
+import ./model { DeclaredBy, Sequence, World, all_sequences }
 
 fn rounds_of(text: Str) -> Text {
   letters(text).rounds().map(round => round.map(letter => "{letter}").join("")).join(" ")
@@ -27,7 +27,7 @@ test "a key sorts each round, in every order" (world: World, sequence: Sequence)
 }
 
 test "the canonical sequence picks one order of each short trace" {
-  world = World { pair_bits: each(0..64) }
+  world = World { pair_bits: each(0..64), declared_by: each(DeclaredBy.all) }
   for sequence in all_sequences(4) {
     orders = world.orders(sequence)
     canonical = world.trace(sequence).actions()
