@@ -111,12 +111,13 @@ pub fn compare_forms(independence: Declaration, u: [Int], v: [Int]) -> (Bool, Bo
   (left_rounds == right_rounds, left_actions == right_actions)
 }
 
-// The same goes for the forms that any key sorts, if it isn't refused.
+// The same goes for the forms that any key sorts, if it isn't refused. The keys are floats, since
+// those have the odd cases: NaNs, and two zeros.
 pub fn compare_forms_by(
   independence: Declaration,
   u: [Int],
   v: [Int],
-  take key: fn(Int) -> Int,
+  take key: fn(Int) -> F64,
 ) -> (Bool, Bool) {
   claim fails == (independence.has_tie(u, key) or independence.has_tie(v, key))
   claim if succeeds {
@@ -144,7 +145,7 @@ pub fn key_suits_every_order(
   independence: Declaration,
   u: [Int],
   v: [Int],
-  take key: fn(Int) -> Int,
+  take key: fn(Int) -> F64,
 ) {
   claim succeeds
 

@@ -10,11 +10,6 @@ spec fn neighbors_tie<Action: Key + Copy + Owned, SortKey: Ordered>(
 }
 
 // A key that's sorted between two that tie is tied with both.
-proof fn tie_spreads<SortKey: Ordered>(a: SortKey, b: SortKey, c: SortKey) {
-  require not sorts_before(b, a), not sorts_before(c, b)
-  claim sorts_before(a, c) or not (sorts_before(a, b) or sorts_before(b, c))
-}
-
 proof fn tie_has_neighbors<Action: Key + Copy + Owned, SortKey: Ordered>(
   round: [Action],
   key: fn(Action) -> SortKey,
@@ -27,7 +22,6 @@ proof fn tie_has_neighbors<Action: Key + Copy + Owned, SortKey: Ordered>(
 
   if i < j {
     tie_has_neighbors(round, key, i, j - 1)
-    if i < j - 1 { tie_spreads(key(round[i]), key(round[j - 1]), key(round[j])) }
     prove if are_tied(round[i], round[j], key) {
       are_tied(round[i], round[j - 1], key) or are_tied(round[j - 1], round[j], key)
     }
@@ -61,6 +55,24 @@ proof fn reordering_keeps_tie<Action: Key + Copy + Owned, SortKey: Ordered>(
   permutation_all_pairs(u, v, (a, b) => not are_tied(a, b, key))
 }
 
+proof fn Independence.tie_is_found<Action: Key + Copy + Owned, Kind: Key + Copy + Owned, SortKey: Ordered>(
+  self,
+  sequence: [Action],
+  rounds: [List<Action>],
+  key: fn(Action) -> SortKey,
+  n: Int,
+) {
+  require n >= 0, @are_rounds(sequence, rounds), every round in rounds { is_sorted_by(round, key) }
+  claim any_tie(@in_round(sequence, n), key) == (n < rounds.size and neighbors_tie(rounds[n], key))
+
+  if n < rounds.size {
+    neighbors_are_enough(rounds[n], key)
+    reordering_keeps_tie(rounds[n], @in_round(sequence, n), key)
+  } else {
+    @later_round_is_empty(sequence, sequence.size, n)
+  }
+}
+
 proof fn Independence.ties_are_found<Action: Key + Copy + Owned, Kind: Key + Copy + Owned, SortKey: Ordered>(
   self,
   sequence: [Action],
@@ -68,23 +80,25 @@ proof fn Independence.ties_are_found<Action: Key + Copy + Owned, Kind: Key + Cop
   key: fn(Action) -> SortKey,
 ) {
   require @are_rounds(sequence, rounds), every round in rounds { is_sorted_by(round, key) }
+  require rounds.size <= Size.max_items()
   claim @has_tie(sequence, key) == any round in rounds { neighbors_tie(round, key) }
 
   prove every n, round in rounds {
-    any_tie(@in_round(sequence, n), key) == neighbors_tie(round, key)
+    if neighbors_tie(round, key) { @has_tie(sequence, key) }
   } by {
-    neighbors_are_enough(round, key)
-    reordering_keeps_tie(round, @in_round(sequence, n), key)
+    @tie_is_found(sequence, rounds, key, n)
   }
 
   prove every n: Size {
-    if n >= rounds.size { @in_round(sequence, n).size == 0 }
+    if any_tie(@in_round(sequence, n), key) {
+      any round in rounds { neighbors_tie(round, key) }
+    }
   } by {
-    @later_round_is_empty(sequence, sequence.size, n)
+    @tie_is_found(sequence, rounds, key, n)
   }
 }
 
-// Equivalent sequences have a tie or don't, alike.
+// Swaps neither make a tie nor remove one.
 pub proof fn Independence.same_ties<Action: Key + Copy + Owned, Kind: Key + Copy + Owned, SortKey: Ordered>(
   self,
   u: [Action],
