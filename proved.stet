@@ -1,6 +1,6 @@
 // These laws are about several calls, which they make as an importer would. Each holds for any
 // declaration of independence. The file is only here for its proofs, and can't be imported.
-import ./traces { Independence, Sequence, flattened }
+import ./traces { Independence, Sequence }
 
 type Declaration = Independence<Int, Int>
 
@@ -128,8 +128,6 @@ pub fn compare_forms_by(
   right = independence.trace(v)
   (left_rounds, right_rounds) = (left.rounds_by(key), right.rounds_by(key))
   (left_actions, right_actions) = (left.actions_by(key), right.actions_by(key))
-  prove left_actions == flattened(left_rounds)
-  prove right_actions == flattened(right_rounds)
   proof if independence.equivalent(u, v) {
     independence.same_sorted_rounds(u, v, left_rounds, right_rounds, key)
   } else if left_actions == right_actions {
@@ -171,7 +169,6 @@ pub fn size_and_push_ignore_order(independence: Declaration, log: Reordered, act
   claim if is_reordered(independence, log) { result }
 
   proof if is_reordered(independence, log) {
-    independence.symmetric(log.original, log.swapped)
     independence.append(log.original, log.swapped, [action])
   }
 
@@ -213,6 +210,8 @@ pub fn strip_prefix_ignores_order(
   proof if is_reordered(independence, whole) and is_reordered(independence, prefix) {
     independence.same_prefixes(whole.original, whole.swapped, prefix.original)
     independence.same_prefixes(prefix.original, prefix.swapped, whole.swapped)
+
+    // Both rests follow the same prefix in the same trace, and a prefix cancels.
     if first is some(a) and second is some(b) {
       (u, v) = (a.some_order(), b.some_order())
       independence.transitive(prefix.original + u, whole.original, whole.swapped)
@@ -262,16 +261,13 @@ pub fn common_extension_ignores_order(
   proof if is_reordered(independence, left) and is_reordered(independence, right) {
     if first is some(a) {
       same_prefixes_of_both(independence, left, right, a.some_order())
-      rival = Sequence { actions: a.some_order() }
-      prove second is some(b) and independence.is_prefix(b.some_order(), rival.actions)
     }
 
     if second is some(b) {
       same_prefixes_of_both(independence, left, right, b.some_order())
-      rival = Sequence { actions: b.some_order() }
-      prove first is some(a) and independence.is_prefix(a.some_order(), rival.actions)
     }
 
+    // Each is the least common extension, so the other starts with it.
     if first is some(a) and second is some(b) {
       independence.antisymmetric(a.some_order(), b.some_order())
     }

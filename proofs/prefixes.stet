@@ -195,6 +195,7 @@ pub proof fn Independence.same_prefixes(self, u: [Action], v: [Action], other: [
   require @equivalent(u, v)
   claim @is_prefix(other, u) == @is_prefix(other, v), @is_prefix(u, other) == @is_prefix(v, other)
 
+  // Swaps can be undone, so each lemma applies in both directions.
   @symmetric(u, v)
   if @is_prefix(other, u) { @reorder_whole(other, u, v) }
   if @is_prefix(other, v) { @reorder_whole(other, v, u) }
@@ -207,8 +208,9 @@ pub proof fn Independence.antisymmetric(self, u: [Action], v: [Action]) {
   require @is_prefix(u, v), @is_prefix(v, u)
   claim @equivalent(u, v)
 
-  @split_at_prefix(u, v)
-  @split_at_prefix(v, u)
-  @symmetric(u, v + without_each(u, v))
-  prove v + without_each(u, v) == v
+  // Neither is longer than the other, so nothing follows the prefix.
+  prove u.size == v.size by {
+    @split_at_prefix(u, v)
+    @split_at_prefix(v, u)
+  }
 }

@@ -9,7 +9,7 @@ spec fn neighbors_tie<Action: Key + Copy + Owned, SortKey: Ordered>(
   any at in 1..round.size { are_tied(round[at - 1], round[at], key) }
 }
 
-// A key that's sorted between two that tie is tied with both.
+// All that's sorted between two actions that tie has their key, so some two neighbors there tie.
 proof fn tie_has_neighbors<Action: Key + Copy + Owned, SortKey: Ordered>(
   round: [Action],
   key: fn(Action) -> SortKey,
@@ -20,12 +20,7 @@ proof fn tie_has_neighbors<Action: Key + Copy + Owned, SortKey: Ordered>(
   decreases j
   claim if are_tied(round[i], round[j], key) { neighbors_tie(round, key) }
 
-  if i < j {
-    tie_has_neighbors(round, key, i, j - 1)
-    prove if are_tied(round[i], round[j], key) {
-      are_tied(round[i], round[j - 1], key) or are_tied(round[j - 1], round[j], key)
-    }
-  }
+  if i < j { tie_has_neighbors(round, key, i, j - 1) }
 }
 
 proof fn neighbors_are_enough<Action: Key + Copy + Owned, SortKey: Ordered>(
@@ -51,8 +46,6 @@ proof fn reordering_keeps_tie<Action: Key + Copy + Owned, SortKey: Ordered>(
 ) {
   require is_permutation(u, v)
   claim any_tie(u, key) == any_tie(v, key)
-
-  permutation_all_pairs(u, v, (a, b) => not are_tied(a, b, key))
 }
 
 proof fn Independence.tie_is_found<Action: Key + Copy + Owned, Kind: Key + Copy + Owned, SortKey: Ordered>(
@@ -69,7 +62,7 @@ proof fn Independence.tie_is_found<Action: Key + Copy + Owned, Kind: Key + Copy 
     neighbors_are_enough(rounds[n], key)
     reordering_keeps_tie(rounds[n], @in_round(sequence, n), key)
   } else {
-    @later_round_is_empty(sequence, sequence.size, n)
+    @later_round_is_empty(sequence, sequence.size, n)  // An empty round has no tie.
   }
 }
 
@@ -89,6 +82,7 @@ proof fn Independence.ties_are_found<Action: Key + Copy + Owned, Kind: Key + Cop
     @tie_is_found(sequence, rounds, key, n)
   }
 
+  // Conversely, no tie is missed.
   prove every n: Size {
     if any_tie(@in_round(sequence, n), key) {
       any round in rounds { neighbors_tie(round, key) }
@@ -112,7 +106,6 @@ pub proof fn Independence.same_ties<Action: Key + Copy + Owned, Kind: Key + Copy
     any_tie(@in_round(u, n), key) == any_tie(@in_round(v, n), key)
   } by {
     @same_round(u, v, n)
-    reordering_keeps_tie(@in_round(u, n), @in_round(v, n), key)
   }
 }
 
@@ -124,8 +117,6 @@ proof fn only_sorted_order<Action: Key + Copy + Owned, SortKey: Ordered>(
 ) {
   require is_permutation(u, v), is_sorted_by(u, key), is_sorted_by(v, key), not any_tie(v, key)
   claim u == v
-
-  prove every i in 1..v.size { not are_tied(v[i - 1], v[i], key) }
 
   permutation_sorted(u, v, (a, b) => sorts_before(key(a), key(b)))
 }
