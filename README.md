@@ -49,16 +49,21 @@ For n actions of k different kinds, a call takes O(n k) time and O(n) memory, ap
 Of traces that were made from one `Independence`, unless its functions store a NaN, which makes it unequal to itself:
 - Two traces are equal exactly when swaps of independent neighbors turn one into the other.
 - Each action is in a later round than every earlier action that it depends on, and in the earliest such round. No round is empty, or has two actions that depend on each other.
-- Two traces have the same `rounds()` exactly when they're equal, and running the rounds, each in any order, gives the same trace again.
-- The same holds of `rounds_by` and `actions_by`, whose rounds are sorted by the key. They fail exactly when two different actions of a round tie, whichever order the trace was made from.
+- Two traces have the same `rounds()`, and the same `actions()`, exactly when they're equal. Each round is sorted, and running the rounds, each in any order, gives the same trace again.
+- The same holds of `rounds_by` and `actions_by`, with each round sorted by the key, unless they fail. They fail exactly when two different actions of one round have keys that tie.
 - A prefix can be removed exactly when some reordering begins with it, and putting it back restores an equal trace. Joining two traces and removing the first leaves the second.
 - The common prefix begins both traces, and whatever else begins both begins it too.
 - The common extension starts with both traces. It's found whenever any history does, and begins every such history.
-- Reordering either trace by such swaps gives an equal answer from every call.
-- No index or sum in the package goes out of range, and no call loops forever.
+- Reordering either trace by such swaps gives an equal answer, or the same failure, from every call.
+- No index or sum in the package goes out of range, and no call loops forever unless your own function does.
 
 What can swap is just what the pairs or the rule say, and no call combines traces whose declarations aren't equal. That last rule is checked on every call, which panics if it's broken.
 
-The proofs cover any length and any declaration, for calls that return, since your own functions could panic. They're checked with Int actions and kinds, and with the demo's types for the calls that it makes. src/meaning.stet defines their terms, proved.stet has the laws about several calls, and proofs/ has the lemmas.
+The proofs cover any length, any declaration, and any key that depends only on the action. They're about calls that don't panic, since your own functions could. They're checked with Int actions and kinds and F64 keys, and with the demo's types for the calls that it makes. src/meaning.stet defines their terms, proved.stet has the laws about several calls, and proofs/ has the lemmas.
 
-Only tested: which declarations are equal, and that the calls are fast (test/large.stet). The tests also compare the package with a model that lists every reordering.
+## What's only tested
+- Which declarations are equal, and that traces of equal ones combine without a panic (tests/declarations.tests).
+- That `is_empty()` is true of just the empty trace.
+- Speed. test/large.stet gives calls on a million actions a CPU limit, with repeated actions, a kind that's independent of itself, and conflicts. It doesn't measure memory, or how time grows with the number of kinds.
+
+The tests also compare the package with two models, for declarations by pairs and by a rule. One lists every reordering of up to seven actions, and the other handles 200 actions of 40 kinds.

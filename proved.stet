@@ -12,6 +12,7 @@ pub fn rule_decides_swaps(
   b: Int,
 ) -> Bool {
   claim result == (rule(kind_of(a), kind_of(b)) and rule(kind_of(b), kind_of(a)))
+  claim terminates
 
   Declaration.of_rule(kind_of, rule).can_swap(a, b)
 }
@@ -23,6 +24,7 @@ pub fn pairs_decide_swaps(
   b: Int,
 ) -> Bool {
   claim result == (pairs.has((kind_of(a), kind_of(b))) or pairs.has((kind_of(b), kind_of(a))))
+  claim terminates
 
   Declaration.of_pairs(kind_of, pairs).can_swap(a, b)
 }
