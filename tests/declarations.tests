@@ -100,12 +100,24 @@ fn is_above(action: Int, limit: F64) -> Int {
   if F64(action) > limit { 1 } else { 0 }
 }
 
-test "a declaration that stores a NaN differs from itself" {
-  nan = 0.0 / 0.0
+// Machines can work at the same time if they're far apart. A position that isn't known is a NaN.
+fn are_far(positions: [F64], a: Int, b: Int) -> Bool { (positions[a] - positions[b]).abs() > 1.0 }
+
+const nan = 0.0 / 0.0
+
+test "traces of a declaration that stores a NaN are equal to themselves, and combine" {
   declaration = each(
     Declaration.of_rule(itself, are_apart(_, _, nan)),
     Declaration.of_pairs(is_above(_, nan), []),
   )
-  expect_refused(declaration.trace([0, 1]), declaration.trace([0, 1]))
-  expect declaration.trace([0, 1]).rounds() == [[0], [1]]
+  (a, b) = (declaration.trace([0, 1]), declaration.trace([0, 1]))
+  expect a == b and a != declaration.trace([1, 0])
+  for call in Call.all { combine(call, a, b) }
+  expect a.rounds() == [[0], [1]]
+}
+
+test "a NaN in a rule's table doesn't stop other actions from swapping" {
+  workshop = Declaration.of_rule(itself, are_far([0.0, 5.0, nan], _, _))
+  expect workshop.trace([0, 1]) == workshop.trace([1, 0])
+  expect workshop.trace([0, 1]).strip_prefix(workshop.trace([1])) == workshop.trace([0])
 }
