@@ -29,6 +29,13 @@ pub fn pairs_decide_swaps(
   Declaration.of_pairs(kind_of, pairs).can_swap(a, b)
 }
 
+// Traces of one declaration are equal exactly when swaps turn one into the other.
+pub fn compare_traces(independence: Declaration, u: [Int], v: [Int]) -> Bool {
+  claim result == independence.equivalent(u, v)
+
+  independence.trace(u) == independence.trace(v)
+}
+
 // A trace counts all of its actions, however it was put together.
 pub fn count_actions(independence: Declaration, u: [Int], v: [Int], action: Int) -> Size {
   claim result == u.size + v.size + 1
@@ -178,9 +185,7 @@ pub fn size_and_push_ignore_order(independence: Declaration, log: Reordered, act
   if first.size() != second.size() or first.is_empty() != second.is_empty() { return false }
   first.push(action)
   second.push(action)
-
-  // A declaration that stores a NaN isn't equal to itself, and nor are its traces.
-  (first == second) == (first.independence == independence)
+  first == second
 }
 
 pub fn starts_with_ignores_order(
