@@ -17,6 +17,6 @@
 
 ## Other rules
 - Two declarations are the same if they have the same `kind_of`, and the same pairs in any order or the same rule with equal stored arguments. A rule never equals a list of pairs, even if they agree on every kind.
-- A rule or a `kind_of` that stores a NaN isn't equal to itself, so its traces are never equal and can't be combined.
+- A declaration whose rule or `kind_of` stores a NaN isn't `==` to itself, but its traces work as usual. If traces of two such declarations are combined, the answer has the first one's.
 - Sort keys that hold a NaN go last in their round, and all tie with each other.
 - An empty trace has no rounds.

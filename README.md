@@ -41,12 +41,12 @@ An action can be any value that could be a Map's key. `kind_of` gives its kind, 
 | `a.actions()` | Returns those rounds as one list, which can stand for the trace in a Map or a Set. |
 | `a.rounds_by(key)`, `a.actions_by(key)` | Do the same for actions that have no `<`, such as variants. They fail with `TiedKeys` if two different actions in one round have the same key. |
 
-Make the traces that you combine from one `Independence`. Traces of different ones are never equal, and combining them panics.
+Make the traces that you combine from one `Independence`. Traces of different ones are never equal, and combining them panics. The exception is two declarations whose functions both store a NaN, which `==` can't compare. Those count as the same if they treat the actions of both traces alike.
 
 For n actions of k different kinds, a call takes O(n k) time and O(n) memory, apart from sorting the rounds and comparing the two declarations. So keep amounts and timestamps out of a kind. A million actions of ten kinds take about a tenth of a second.
 
 ## What's proved
-Of traces that were made from one `Independence`, unless its functions store a NaN, which makes it unequal to itself:
+Of traces that were made from one `Independence`:
 - Two traces are equal exactly when swaps of independent neighbors turn one into the other.
 - Each action is in a later round than every earlier action that it depends on, and in the earliest such round. No round is empty, or has two actions that depend on each other.
 - Two traces have the same `rounds()`, and the same `actions()`, exactly when they're equal. Each round is sorted, and running the rounds, each in any order, gives the same trace again.
@@ -57,7 +57,7 @@ Of traces that were made from one `Independence`, unless its functions store a N
 - Reordering either trace by such swaps gives an equal answer, or the same failure, from every call.
 - No index or sum in the package goes out of range, and no call loops forever unless your own function does.
 
-What can swap is just what the pairs or the rule say, and no call combines traces whose declarations aren't equal. That last rule is checked on every call, which panics if it's broken.
+What can swap is just what the pairs or the rule say, and no call combines traces of different declarations, apart from that exception for NaNs. That last rule is checked on every call, which panics if it's broken.
 
 The proofs cover any length, any declaration, and any key that depends only on the action. They're about calls that don't panic, since your own functions could. They're checked with Int actions and kinds and F64 keys, and with the demo's types for the calls that it makes. src/meaning.stet defines their terms, proved.stet has the laws about several calls, and proofs/ has the lemmas.
 

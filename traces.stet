@@ -22,10 +22,9 @@ Trace<Action, Kind> is Equal {
   fn equals(self, other: Self) -> Bool {
     // Traces are equal exactly when swaps of independent neighbors turn one into the other.
     claim result
-      == (@independence == other.independence
-        and @independence.equivalent(@sequence, other.sequence))
+      == (@has_same_independence(other) and @independence.equivalent(@sequence, other.sequence))
 
-    if @independence != other.independence { return false }
+    if not @has_same_independence(other) { return false }
     overlap = @independence.overlap(@sequence, other.sequence)
     proof @independence.equivalent_if_all_shared(@sequence, other.sequence, overlap)
     overlap.left_rest.is_empty() and overlap.right_rest.is_empty()
@@ -54,7 +53,7 @@ pub fn Trace.push(edit self, take action: Action) {
 // Returns this trace followed by another.
 pub fn Trace.concat(self, next: Trace<Action, Kind>) -> Trace<Action, Kind> {
   claim result.sequence == @sequence + next.sequence, identical(result.independence, @independence)
-  claim @independence == next.independence
+  claim @has_same_independence(next)
 
   @check_same_independence(next)
   @independence.trace(@sequence + next.sequence)
@@ -63,7 +62,7 @@ pub fn Trace.concat(self, next: Trace<Action, Kind>) -> Trace<Action, Kind> {
 // Whether this trace is `prefix` followed by something, which may be empty.
 pub fn Trace.starts_with(self, prefix: Trace<Action, Kind>) -> Bool {
   claim result == @independence.is_prefix(prefix.sequence, @sequence)
-  claim @independence == prefix.independence
+  claim @has_same_independence(prefix)
 
   @check_same_independence(prefix)
   overlap = @independence.overlap(prefix.sequence, @sequence)
@@ -79,7 +78,7 @@ pub fn Trace.strip_prefix(self, prefix: Trace<Action, Kind>) -> Trace<Action, Ki
   }
 
   claim if result is some(rest) { identical(rest.independence, @independence) }
-  claim @independence == prefix.independence
+  claim @has_same_independence(prefix)
 
   @check_same_independence(prefix)
   overlap = @independence.overlap(prefix.sequence, @sequence)
@@ -98,7 +97,7 @@ pub fn Trace.common_prefix(self, other: Trace<Action, Kind>) -> Trace<Action, Ki
     }
   }
 
-  claim @independence == other.independence
+  claim @has_same_independence(other)
 
   @check_same_independence(other)
   overlap = @independence.overlap(@sequence, other.sequence)
@@ -119,7 +118,7 @@ pub fn Trace.common_extension(self, other: Trace<Action, Kind>) -> Trace<Action,
     }
   }
 
-  claim @independence == other.independence
+  claim @has_same_independence(other)
 
   @check_same_independence(other)
   overlap = @independence.overlap(@sequence, other.sequence)
@@ -208,11 +207,34 @@ pub fn Trace.actions_by<Action: Key + Copy + Owned, Kind: Key + Copy + Owned, So
   rounds.flat_map(round => round)
 }
 
+// A declaration that stores a NaN isn't `==` to any, even itself. So two of those are compared by
+// what they say about the actions at hand.
+fn Trace.has_same_independence(self, other: Trace<Action, Kind>) -> Bool {
+  spec ours = @independence
+  spec theirs = other.independence
+  spec actions = @sequence + other.sequence
+
+  // One declaration is never taken for two.
+  claim if identical(ours, theirs) or ours == theirs { result }
+
+  // Two are only taken for one if both store a NaN, and they let the same actions swap.
+  claim if result and ours != theirs {
+    ours != ours and theirs != theirs and every a in actions {
+      every b in actions { ours.independent(a, b) == theirs.independent(a, b) }
+    }
+  }
+
+  if @independence == other.independence { return true }
+  @independence.stores_nan()
+    and other.independence.stores_nan()
+    and @independence.agrees_with(other.independence, @sequence + other.sequence)
+}
+
 // Traces of different declarations have no right answer when they're combined. This isn't a
 // `require`, since importers would be warned at each call that its test runs a loop. Each caller
 // claims that it only returns if the declarations are the same.
 fn Trace.check_same_independence(self, other: Trace<Action, Kind>) {
-  if @independence != other.independence {
+  if not @has_same_independence(other) {
     panic("these traces were made from different declarations of independence")
   }
 }

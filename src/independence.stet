@@ -66,6 +66,15 @@ fn Independence.can_all_swap(self, left: [Action], right: [Action]) -> Bool {
   left_kinds.all(a => right_kinds.all(b => @are_independent(a, b)))
 }
 
+fn Independence.stores_nan(self) -> Bool { self != self }
+
+// Whether two declarations give these actions the same kinds, and let the same ones swap.
+fn Independence.agrees_with(self, other: Independence<Action, Kind>, actions: [Action]) -> Bool {
+  if actions.any(action => @kind_of(action) != other.kind_of(action)) { return false }
+  kinds = Set.of(@kinds_of(actions))
+  kinds.all(a => kinds.all(b => @are_independent(a, b) == other.are_independent(a, b)))
+}
+
 fn Independence.kind_of(self, action: Action) -> Kind { @classifier(action) }
 
 fn Independence.kinds_of(self, actions: [Action]) -> List<Kind> {

@@ -121,3 +121,32 @@ test "a NaN in a rule's table doesn't stop other actions from swapping" {
   expect workshop.trace([0, 1]) == workshop.trace([1, 0])
   expect workshop.trace([0, 1]).strip_prefix(workshop.trace([1])) == workshop.trace([0])
 }
+
+test "declarations that store NaNs combine only where they let the same actions swap" {
+  first = Declaration.of_rule(itself, are_far([0.0, 5.0, 9.0, nan], _, _))
+  second = Declaration.of_rule(itself, are_far([0.0, 5.0, 5.0, nan], _, _))
+  expect first.trace([0, 1]) == second.trace([1, 0])
+  expect_refused(first.trace([1, 2]), second.trace([1, 2]))
+}
+
+test "that goes for an action from each trace too" {
+  first = Declaration.of_rule(itself, are_far([0.0, 5.0, nan], _, _))
+  second = Declaration.of_rule(itself, are_far([0.0, 0.0, nan], _, _))
+  expect_refused(first.trace([0]), second.trace([1]))
+}
+
+test "they also have to give the actions the same kinds" {
+  first = Declaration.of_rule(itself, are_apart(_, _, nan))
+  second = Declaration.of_rule(remainder(_, 2), are_apart(_, _, nan))
+  expect_refused(first.trace([2]), second.trace([2]))
+}
+
+test "a declaration that stores a NaN differs from every one that doesn't" {
+  with_nan = Declaration.of_rule(itself, are_apart(_, _, nan)).trace([])
+  without = groups()[each(0..groups().size)][0].trace([])
+  if each(true, false) {
+    expect_refused(with_nan, without)
+  } else {
+    expect_refused(without, with_nan)
+  }
+}
