@@ -1,7 +1,7 @@
 // Makes many short traces from one large declaration, as a model checker does. They shouldn't each
 // pay for its size.
 import tasks
-import traces { Independence, itself }
+import traces { Independence, Trace, itself }
 
 const kinds = 1000
 const trace_count = 10_000
@@ -25,16 +25,42 @@ fn confirm(call: Str, is_right: concurrent fn() -> Bool) {
   Console.print("  {call}: {(Clock.monotonic() - started).ms()} ms")
 }
 
-fn is_allowed(allowed: [List<Bool>], a: Int, b: Int) -> Bool { allowed[a][b] }
-
-fn by_table() -> Declaration {
-  allowed = List.filled_by(kinds, a => List.filled_by(kinds, b => a != b))
-  Declaration.of_rule(itself, is_allowed(allowed, _, _))
+// All of the traces are kept until the last is made.
+fn confirm_traces(call: Str, expected: [Int], make: concurrent fn() -> Trace<Int, Int>?) {
+  confirm(
+    call,
+    () => List.filled_by(trace_count, _ => make()).all(run => run?.actions() == expected),
+  )
 }
 
+// The declaration has to let 0, 1 and 2 swap with each other.
+fn confirm_each_call(title: Str, independence: Declaration) {
+  Console.print(title)
+  (a, b) = (independence.trace([1, 0]), independence.trace([2, 1]))
+
+  confirm_traces("trace", [0, 1], () => independence.trace([1, 0]))
+  confirm_traces("copy", [0, 1], () => copy a)
+  confirm_traces("concat", [0, 1, 2, 1], () => a.concat(b))
+  confirm_traces("strip_prefix", [1], () => a.strip_prefix(independence.trace([0])))
+  confirm_traces("common_prefix", [1], () => a.common_prefix(b))
+  confirm_traces("common_extension", [0, 1, 2], () => a.common_extension(b))
+}
+
+fn is_allowed(allowed: [List<Bool>], a: Int, b: Int) -> Bool { allowed[a][b] }
+
+fn are_different(a: Int, b: Int) -> Bool { a != b }
+
+fn look_up(kind_table: [Int], action: Int) -> Int { kind_table[action] }
+
 fn main() {
-  confirm("trace", () => {
-    independence = by_table()
-    List.filled_by(trace_count, _ => independence.trace([0, 1, 2])).all(run => run.size() == 3)
-  })
+  allowed = List.filled_by(kinds, a => List.filled_by(kinds, b => a != b))
+  confirm_each_call("A rule with a table", Declaration.of_rule(itself, is_allowed(allowed, _, _)))
+
+  kind_of = look_up(List.filled_by(200 * kinds, action => action % kinds), _)
+  confirm_each_call("A table of kinds, and a rule", Declaration.of_rule(kind_of, are_different))
+  confirm_each_call("A table of kinds, and pairs", Declaration.of_pairs(kind_of, [
+    (0, 1),
+    (0, 2),
+    (1, 2),
+  ]))
 }
