@@ -4,11 +4,16 @@ part of traces
 // decide. Calls take time in proportion to the number of different kinds in a trace, so leave out
 // of a kind whatever doesn't affect swapping, such as an amount or a timestamp.
 pub type Independence<Action: Key + Copy + Owned, Kind: Key + Copy + Owned> {
-  classifier: fn(Action) -> Kind,
-  rule: fn(Kind, Kind) -> Bool,
+  // The functions may store large tables, so all of a declaration's traces share one copy.
+  functions: Frozen<Functions<Action, Kind>>,
 }
 
 Independence is Equal
+
+data Functions<Action: Key + Copy + Owned, Kind: Key + Copy + Owned> {
+  kind_of: fn(Action) -> Kind,
+  rule: fn(Kind, Kind) -> Bool,
+}
 
 // Declares that the kinds in each pair are independent, in either order, and that no others are.
 // To let two actions of one kind swap, pair that kind with itself.
@@ -29,7 +34,7 @@ pub fn Independence.of_pairs(
     listed.add((b, a))
   }
 
-  Independence { classifier: kind_of, rule: is_listed(Frozen.of(listed), _, _) }
+  Independence { functions: Frozen.of(Functions { kind_of, rule: is_listed(listed, _, _) }) }
 }
 
 // Declares that two kinds are independent if the rule holds of them in both orders. So a one-sided
@@ -44,7 +49,7 @@ pub fn Independence.of_rule(
     }
   }
 
-  Independence { classifier: kind_of, rule }
+  Independence { functions: Frozen.of(Functions { kind_of, rule }) }
 }
 
 // Pass this as `kind_of` when each action is a kind of its own.
@@ -75,14 +80,16 @@ fn Independence.agrees_with(self, other: Independence<Action, Kind>, actions: [A
   kinds.all(a => kinds.all(b => @are_independent(a, b) == other.are_independent(a, b)))
 }
 
-fn Independence.kind_of(self, action: Action) -> Kind { @classifier(action) }
+fn Independence.kind_of(self, action: Action) -> Kind { @functions.kind_of(action) }
 
 fn Independence.kinds_of(self, actions: [Action]) -> List<Kind> {
   actions.map(action => @kind_of(action))
 }
 
-fn Independence.are_independent(self, a: Kind, b: Kind) -> Bool { @rule(a, b) and @rule(b, a) }
+fn Independence.are_independent(self, a: Kind, b: Kind) -> Bool {
+  @functions.rule(a, b) and @functions.rule(b, a)
+}
 
-fn is_listed<Kind: Key + Copy + Owned>(pairs: Frozen<Set<(Kind, Kind)>>, a: Kind, b: Kind) -> Bool {
+fn is_listed<Kind: Key + Copy + Owned>(pairs: Set<(Kind, Kind)>, a: Kind, b: Kind) -> Bool {
   pairs.has((a, b))
 }
