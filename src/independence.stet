@@ -23,8 +23,10 @@ pub fn Independence.of_pairs(
 ) -> Independence<Action, Kind> {
   claim every a: Action {
     every b: Action {
-      result.can_swap(a, b)
-        == (pairs.has((kind_of(a), kind_of(b))) or pairs.has((kind_of(b), kind_of(a))))
+      if kind_of(a) returns _ and kind_of(b) returns _ {
+        result.can_swap(a, b)
+          == (pairs.has((kind_of(a), kind_of(b))) or pairs.has((kind_of(b), kind_of(a))))
+      }
     }
   }
 
@@ -45,7 +47,12 @@ pub fn Independence.of_rule(
 ) -> Independence<Action, Kind> {
   claim every a: Action {
     every b: Action {
-      result.can_swap(a, b) == (rule(kind_of(a), kind_of(b)) and rule(kind_of(b), kind_of(a)))
+      if kind_of(a) returns _
+          and kind_of(b) returns _
+          and rule(kind_of(a), kind_of(b)) returns _
+          and rule(kind_of(b), kind_of(a)) returns _ {
+        result.can_swap(a, b) == (rule(kind_of(a), kind_of(b)) and rule(kind_of(b), kind_of(a)))
+      }
     }
   }
 
