@@ -9,13 +9,16 @@ const trace_count = 10_000
 // A declaration takes a megabyte or more, so a copy for each trace would go far over this.
 const memory_limit = 200_000_000
 
+// The calls take milliseconds, and would take minutes if each went through all the pairs.
+const cpu_limit = 10s
+
 type Declaration = Independence<Int, Int>
 
 data WrongAnswer { call: Text }
 
 fn confirm(call: Str, is_right: concurrent fn() -> Bool) {
   started = Clock.monotonic()
-  limits = tasks.Limits { memory: memory_limit }
+  limits = tasks.Limits { cpu: :total(cpu_limit), memory: memory_limit }
   is_confirmed = tasks.isolated(limits: limits, is_right) catch stop {
     Log.line("{call} was stopped")
     fail stop
@@ -63,4 +66,11 @@ fn main() {
     (0, 2),
     (1, 2),
   ]))
+
+  pairs = List.filled_by(kinds * kinds, n => (n / kinds, n % kinds)).filter(((a, b)) => a < b)
+  by_pairs = Declaration.of_pairs(itself, pairs)
+  confirm("==, with many pairs", () => {
+    runs = List.filled(trace_count, by_pairs.trace([0, 1]))
+    runs.all(run => run == by_pairs.trace([1, 0]))
+  })
 }
