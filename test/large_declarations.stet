@@ -29,7 +29,11 @@ fn confirm(call: Str, is_right: concurrent fn() -> Bool) {
 }
 
 // All of the traces are kept until the last is made.
-fn confirm_traces(call: Str, expected: [Int], make: concurrent fn() -> Trace<Int, Int>?) {
+fn confirm_traces<Kind: Key + Copy + Owned>(
+  call: Str,
+  expected: [Int],
+  make: concurrent fn() -> Trace<Int, Kind>?,
+) {
   confirm(
     call,
     () => List.filled_by(trace_count, _ => make()).all(run => run?.actions() == expected),
@@ -37,7 +41,7 @@ fn confirm_traces(call: Str, expected: [Int], make: concurrent fn() -> Trace<Int
 }
 
 // The declaration has to let 0, 1 and 2 swap with each other.
-fn confirm_each_call(title: Str, independence: Declaration) {
+fn confirm_each_call<Kind: Key + Copy + Owned>(title: Str, independence: Independence<Int, Kind>) {
   Console.print(title)
   (a, b) = (independence.trace([1, 0]), independence.trace([2, 1]))
 
@@ -47,6 +51,10 @@ fn confirm_each_call(title: Str, independence: Declaration) {
   confirm_traces("strip_prefix", [1], () => a.strip_prefix(independence.trace([0])))
   confirm_traces("common_prefix", [1], () => a.common_prefix(b))
   confirm_traces("common_extension", [0, 1, 2], () => a.common_extension(b))
+
+  runs = List.filled(trace_count, independence.trace([0, 1]))
+  confirm("==", () => runs.all(run => run == a))
+  confirm("starts_with", () => runs.all(run => run.starts_with(a)))
 }
 
 fn is_allowed(allowed: [List<Bool>], a: Int, b: Int) -> Bool { allowed[a][b] }
@@ -54,6 +62,8 @@ fn is_allowed(allowed: [List<Bool>], a: Int, b: Int) -> Bool { allowed[a][b] }
 fn are_different(a: Int, b: Int) -> Bool { a != b }
 
 fn look_up(kind_table: [Int], action: Int) -> Int { kind_table[action] }
+
+fn name_of(action: Int) -> Text { "kind {action}" }
 
 fn main() {
   allowed = List.filled_by(kinds, a => List.filled_by(kinds, b => a != b))
@@ -68,9 +78,8 @@ fn main() {
   ]))
 
   pairs = List.filled_by(kinds * kinds, n => (n / kinds, n % kinds)).filter(((a, b)) => a < b)
-  by_pairs = Declaration.of_pairs(itself, pairs)
-  confirm("==, with many pairs", () => {
-    runs = List.filled(trace_count, by_pairs.trace([0, 1]))
-    runs.all(run => run == by_pairs.trace([1, 0]))
-  })
+  confirm_each_call("Many pairs of numbers", Declaration.of_pairs(itself, pairs))
+
+  names = pairs.map(((a, b)) => (name_of(a), name_of(b)))
+  confirm_each_call("Many pairs of names", Independence<Int, Text>.of_pairs(name_of, names))
 }
