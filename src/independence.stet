@@ -30,13 +30,9 @@ pub fn Independence.of_pairs(
     }
   }
 
-  var listed = Set<(Kind, Kind)>()
-  for (a, b) in pairs {
-    listed.add((a, b))
-    listed.add((b, a))
+  Independence {
+    functions: Frozen.of(Functions { kind_of, rule: is_listed(Pairs.of(pairs), _, _) }),
   }
-
-  Independence { functions: Frozen.of(Functions { kind_of, rule: is_listed(listed, _, _) }) }
 }
 
 // Declares that two kinds are independent if the rule holds of them in both orders. So a one-sided
@@ -95,8 +91,4 @@ fn Independence.kinds_of(self, actions: [Action]) -> List<Kind> {
 
 fn Independence.are_independent(self, a: Kind, b: Kind) -> Bool {
   @functions.rule(a, b) and @functions.rule(b, a)
-}
-
-fn is_listed<Kind: Key + Copy + Owned>(pairs: Set<(Kind, Kind)>, a: Kind, b: Kind) -> Bool {
-  pairs.has((a, b))
 }
