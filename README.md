@@ -54,6 +54,7 @@ Of traces that were made from one `Independence`:
 - A prefix can be removed exactly when some reordering begins with it, and putting it back restores an equal trace. Joining two traces and removing the first leaves the second.
 - The common prefix begins both traces, and whatever else begins both begins it too.
 - The common extension starts with both traces. It's found whenever any history does, and begins every such history.
+- `size()` counts every action, and `is_empty()` says whether there are none.
 - Reordering either trace by such swaps gives an equal answer, or the same failure, from every call.
 - No index or sum in the package goes out of range, and no call loops forever unless your own function does.
 
@@ -63,7 +64,6 @@ The proofs cover any length, any declaration, and any key that depends only on t
 
 ## What's only tested
 - Which declarations are equal, and that traces of equal ones combine without a panic (tests/declarations.tests).
-- That `is_empty()` is true of just the empty trace.
 - Speed. test/large.stet gives calls on a million actions a CPU limit, with repeated actions, a kind that's independent of itself, and conflicts. It doesn't measure memory, or how time grows with the number of kinds.
 
 The tests also compare the package with two models, for declarations by pairs and by a rule. One lists every reordering of up to seven actions, and the other handles 200 actions of 40 kinds.

@@ -41,7 +41,11 @@ pub fn Independence.trace(self, take actions: List<Action>) -> Trace<Action, Kin
 // The number of actions, counting repeats.
 pub fn Trace.size(self) -> Size { @sequence.size }
 
-pub fn Trace.is_empty(self) -> Bool { @sequence.is_empty() }
+pub fn Trace.is_empty(self) -> Bool {
+  claim result == (@size() == 0)
+
+  @sequence.is_empty()
+}
 
 // Adds an action at the end, in amortized constant time.
 pub fn Trace.push(edit self, take action: Action) {
