@@ -158,7 +158,7 @@ TiedKeys is Shown {
 
 // Like `rounds`, for actions that have no order of their own, such as variants. It fails if the
 // keys of two different actions in one round tie, since equal traces could then give different
-// answers.
+// answers. For the same reason, the key must depend only on the action, which isn't checked.
 pub fn Trace.rounds_by<Action: Key + Copy + Owned, Kind: Key + Copy + Owned, SortKey: Ordered>(
   self,
   key: fn(Action) -> SortKey,
