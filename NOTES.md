@@ -7,7 +7,7 @@
 - **What if that key ties?** Two different actions of one round then have no order but the log's, which rule 7 forbids, and Stet has no order for variants to fall back on. So the call fails with `TiedKeys`.
 - **Must logs with very many kinds be fast?** If every action is its own kind, as with `itself` on lines that never repeat, time is quadratic: `rounds()` of 100,000 takes about 10 s. A rule may really have to be asked about every two kinds. For pairs, a second algorithm could avoid it.
 - **May a sort key keep state?** Here it may. One that numbers actions as it meets them, afresh for each trace, gives the log's order and breaks rule 7. Asking for a `pure fn` would stop that, but would also refuse a numbering that all traces share, which is sound.
-- **Should declarations be compared by what they store, or by what they let swap?** Here it's by what they store, unless both store a NaN. So a stored Map is compared on each call (0.1 ms for 10,000 entries). And rules that store 0.0 and -0.0 count as the same, so if they tell those apart, `a == b` can differ from `b == a`. Comparing what they let swap would cure both, but would ask about every two kinds on each call, and would notice a mix-up only on some logs.
+- **Should declarations be compared by what they store, or by what they let swap?** Here it's by what they store, unless both store a NaN. So a stored Map, Set or list of floats is compared on each call (0.1 ms for a Map of 10,000). And rules that store 0.0 and -0.0 count as the same, so if they tell those apart, `a == b` can differ from `b == a`. Comparing what they let swap would cure both, but would ask about every two kinds on each call, and would notice a mix-up only on some logs.
 
 ## Rules that must always hold
 1. Two traces are equal exactly when swaps of independent neighbors turn one sequence into the other.

@@ -45,7 +45,7 @@ Make the traces that you combine from one `Independence`. Traces of different on
 
 For n actions of k different kinds, a call takes O(n k) time and O(n) memory, apart from sorting the rounds. So keep amounts and timestamps out of a kind. A million actions of ten kinds take about a tenth of a second, but 100,000 actions that are each a kind of their own can take ten seconds.
 
-Traces share their declaration, however large it is. But a call on two traces also compares what their `kind_of` and `rule` store, so put a large table in a `Frozen` list, which `==` skips. It goes through the whole of a Map or a Set.
+Traces share their declaration, however large it is. But a call on two traces also compares what their `kind_of` and `rule` store, so put a large table in a `Frozen` list, which `==` skips. It goes through the whole of a Map, a Set or a list that holds floats.
 
 ## What's proved
 Of traces that were made from one `Independence`:
@@ -65,7 +65,7 @@ What can swap is just what the pairs or the rule say, and no call combines trace
 The proofs cover any length, any declaration, and any key that depends only on the action. They're about calls that don't panic, since your own functions could. They're checked with Int actions and kinds and F64 keys, and with the types of the demo and the scripts for the calls that they make. src/meaning.stet defines their terms, proved.stet has the laws about several calls, and proofs/ has the lemmas.
 
 ## What's only tested
-- Which declarations are equal, and that traces of the same one combine without a panic (tests/declarations.tests).
+- Which declarations are equal, and that traces of one declaration, or of equal ones, combine without a panic (tests/declarations.tests).
 - Speed. test/large.stet gives calls on a million actions a CPU limit, with repeated actions, a kind that's independent of itself, and conflicts. test/large_declarations.stet limits the time and memory of many short traces of one large declaration. Neither measures a long trace's memory, or how time grows with the number of kinds in a trace.
 
 The tests also compare the package with two models, for declarations by pairs and by a rule. One lists every reordering of up to seven actions, and the other handles 200 actions of 40 kinds.
