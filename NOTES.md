@@ -1,13 +1,7 @@
 # Notes
 
 ## Open questions
-- **May a kind be independent of itself?** The textbook says no, and SPEC.md doesn't say. Here it may, since "reads swap with reads" is what many users will declare first. Two such actions, even equal ones, can then share a round. A kind that isn't declared so depends on itself.
-- **What extends two histories that conflict?** Nothing does, as when one begins with `a`, the other with `b`, and those can't swap. The answer is then none.
-- **In what order are a round's actions?** SPEC.md asks for a canonical form, and gives no order. Here they're sorted, by their own order or by a key that the caller gives.
-- **What if that key ties?** Two different actions of one round then have no order but the log's, which rule 7 forbids, and Stet has no order for variants to fall back on. So the call fails with `TiedKeys`.
-- **Must logs with very many kinds be fast?** If every action is its own kind, as with `itself` on lines that never repeat, time is quadratic: `rounds()` of 100,000 takes about 10 s. A rule may really have to be asked about every two kinds. For pairs, a second algorithm could avoid it.
-- **May a sort key keep state?** Here it may. One that numbers actions as it meets them, afresh for each trace, gives the log's order and breaks rule 7. Asking for a `pure fn` would stop that, but would also refuse a numbering that all traces share, which is sound.
-- **Should declarations be compared by what they store, or by what they let swap?** Here it's by what they store, unless both store a NaN. So a stored Map, Set or list of floats is compared on each call (0.1 ms for a Map of 10,000). And rules that store 0.0 and -0.0 count as the same, so if they tell those apart, `a == b` can differ from `b == a`. Comparing what they let swap would cure both, but would ask about every two kinds on each call, and would notice a mix-up only on some logs.
+None.
 
 ## Rules that must always hold
 1. Two traces are equal exactly when swaps of independent neighbors turn one sequence into the other.
@@ -16,10 +10,17 @@
 4. A prefix can be removed exactly when some reordering begins with it, and putting it back restores an equal trace.
 5. The common prefix begins both traces, and whatever else begins both begins it too.
 6. The common extension is found whenever any history extends both traces, and it begins every such history.
-7. No answer depends on which of a trace's orders it was made from.
+7. No answer or failure depends on which of a trace's orders it was made from.
+8. Merging and settling lose nothing and invent nothing, and each history keeps the greatest beginning that's allowed.
+9. The merged history followed by a held-back part equals the common extension of the merged history and that part's own history.
+10. Reordering a list of histories, or repeating one, changes neither the merged history nor any history's held-back part.
+11. The settled history starts with the first history, and with the merged one.
+12. Every action in the first round of a held-back part has a clash.
 
 ## Other rules
 - Two declarations are the same if they have the same `kind_of`, and the same pairs in any order or the same rule with equal stored arguments. A rule never equals a list of pairs, even if they agree on every kind.
 - A declaration whose rule or `kind_of` stores a NaN isn't `==` to itself, but its traces work as usual. If traces of two such declarations are combined, the answer has the first one's.
+- The traces that merging and settling give have the declaration that the call was made on. If that and a history's own both store a NaN, they have to treat alike the actions of that history together with those of any one other.
+- A kind depends on itself unless it's declared independent of itself. If it is, even two equal actions can share a round.
 - Sort keys that hold a NaN go last in their round, and all tie with each other.
 - An empty trace has no rounds.

@@ -41,7 +41,7 @@ An action can be any value that could be a Map's key. `kind_of` gives its kind, 
 | `a.actions()` | Returns those rounds as one list, which can stand for the trace in a Map or a Set. |
 | `a.rounds_by(key)`, `a.actions_by(key)` | Do the same for actions that have no `<`, such as variants. The key must depend only on the action. They fail with `TiedKeys` if two different actions in one round have the same key. |
 
-Make the traces that you combine from one `Independence`. Traces of different ones are never equal, and combining them panics. The exception is two declarations whose functions both store a NaN, which `==` can't compare. Those count as the same if they treat the actions of both traces alike.
+Make the traces that you combine from one `Independence`. Traces of different ones are never equal, and combining them panics. Declarations are compared by their functions and what those store, and 0.0 and -0.0 count as the same there, even if your rule tells them apart. The exception is two declarations whose functions both store a NaN, which `==` can't compare. Those count as the same if they treat the actions of both traces alike.
 
 For n actions of k different kinds, a call takes O(n k) time and O(n) memory, apart from sorting the rounds. So keep amounts and timestamps out of a kind. A million actions of ten kinds take about a tenth of a second, but 100,000 actions that are each a kind of their own can take ten seconds.
 
