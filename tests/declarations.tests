@@ -52,7 +52,7 @@ fn groups() -> List<List<Declaration>> {
   ]
 }
 
-type Call = concat | starts_with | strip_prefix | common_prefix | common_extension
+type Call = concat | starts_with | strip_prefix | common_prefix | common_extension | settle
 
 fn combine(call: Call, a: Trace<Int, Int>, b: Trace<Int, Int>) {
   match call {
@@ -61,18 +61,20 @@ fn combine(call: Call, a: Trace<Int, Int>, b: Trace<Int, Int>) {
     :strip_prefix => _ = a.strip_prefix(b)
     :common_prefix => _ = a.common_prefix(b)
     :common_extension => _ = a.common_extension(b)
+    :settle => _ = a.independence.settle([a, b])
   }
+}
+
+fn expect_mix_up(call: concurrent fn()) {
+  sim.allow_panics(1)
+  expect tasks.isolated(call) fails tasks.StopReport { reason: :panic, .. }
+  expect runtime.last_stop()?.message
+    == "these traces were made from different declarations of independence"
 }
 
 fn expect_refused(a: Trace<Int, Int>, b: Trace<Int, Int>) {
   expect a != b
-
-  sim.allow_panics(Call.all.size)
-  for call in Call.all {
-    expect tasks.isolated(() => combine(call, a, b)) fails tasks.StopReport { reason: :panic, .. }
-    expect runtime.last_stop()?.message
-      == "these traces were made from different declarations of independence"
-  }
+  for call in Call.all { expect_mix_up(() => combine(call, a, b)) }
 }
 
 test "a declaration that's made again is the same, and its traces combine" {
@@ -149,4 +151,28 @@ test "a declaration that stores a NaN differs from every one that doesn't" {
   } else {
     expect_refused(without, with_nan)
   }
+}
+
+test "declarations that store 0.0 and -0.0 count as the same" {
+  a = Declaration.of_rule(itself, are_apart(_, _, 0.0)).trace([0, 1])
+  b = Declaration.of_rule(itself, are_apart(_, _, -0.0)).trace([1, 0])
+  expect a == b
+  for call in Call.all { combine(call, a, b) }
+}
+
+fn expect_list_refused(declaration: Declaration, histories: [Trace<Int, Int>]) {
+  expect_mix_up(() => { _ = declaration.settle(histories) })
+}
+
+test "a history of another declaration is refused wherever it is in a list, even alone" {
+  (ours, theirs) = (groups()[0][0], groups()[1][0])
+  var histories = List.filled(each(1..=3), ours.trace([0]))
+  histories[each(0..histories.size)] = theirs.trace([])
+  expect_list_refused(ours, histories)
+}
+
+test "declarations that store NaNs have to agree between any two histories of a list" {
+  first = Declaration.of_rule(itself, are_far([0.0, 5.0, nan], _, _))
+  second = Declaration.of_rule(itself, are_far([0.0, 0.0, nan], _, _))
+  expect_list_refused(first, [first.trace([]), second.trace([0]), second.trace([1])])
 }

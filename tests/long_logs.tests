@@ -12,10 +12,7 @@ fn kind_of(action: Int) -> Int { action / actions_per_kind }
 
 fn is_allowed(allowed: [List<Bool>], a: Int, b: Int) -> Bool { allowed[a][b] }
 
-// Unrelated logs would nearly always conflict at once. So these are two views of one run, which may
-// be cut short, and of which one may have a wrong action.
-fn random_case(seed: u64) -> Case {
-  var rng = random.new(seed)
+pub fn random_declaration(edit rng: random.Rng) -> (Model, Independence<Int, Int>) {
   kinds = rng.between(1, if rng.chance(0.5) { 8 } else { 40 })
   actions = kinds * actions_per_kind
 
@@ -38,6 +35,15 @@ fn random_case(seed: u64) -> Case {
     }),
   }
 
+  (model, independence)
+}
+
+// Unrelated logs would nearly always conflict at once. So these are two views of one run, which may
+// be cut short, and of which one may have a wrong action.
+fn random_case(seed: u64) -> Case {
+  var rng = random.new(seed)
+  (model, independence) = random_declaration(edit rng)
+  actions = model.can_swap.size
   run = List.filled_by(rng.between(8, 200), _ => rng.below(actions))
   var left = model.shuffled(run, edit rng), right = model.shuffled(run, edit rng)
   if rng.chance(0.5) { right[rng.below(run.size)] = rng.below(actions) }
