@@ -1,5 +1,44 @@
 part of traces
 
+// What `merge` kept, and the rest of each history, in the list's order.
+pub data Merge<Action: Key + Copy + Owned, Kind: Key + Copy + Owned> {
+  merged: Trace<Action, Kind>,
+  held_back: List<Trace<Action, Kind>>,
+}
+
+// Combines all that no history disputes. Each keeps its greatest beginning that conflicts with none
+// of the others, and the rest of it is held back. A majority counts for nothing.
+pub fn Independence.merge(self, histories: [Trace<Action, Kind>]) -> Merge<Action, Kind> {
+  @check_declares_all(histories)
+  var merged = List<Action>(), held_back = List<Trace<Action, Kind>>()
+  for position in 0..histories.size {
+    (beginning, rest) = @hold_back(histories, position)
+    merged.extend(@overlap(beginning, merged).left_rest)
+    held_back.push(@trace(rest))
+  }
+
+  Merge { merged: @trace(merged), held_back }
+}
+
+// Cuts one history back by each of the others in turn. Returns what it keeps, and the rest.
+fn Independence.hold_back(
+  self,
+  histories: [Trace<Action, Kind>],
+  position: Size,
+) -> (List<Action>, List<Action>) {
+  require position < histories.size
+
+  var beginning = histories[position].sequence, rest = List<Action>()
+  for at, other in histories {
+    if at == position { continue }
+    split = @split(beginning, other.sequence)
+    beginning = split.shared + split.added
+    rest = split.blocked + rest
+  }
+
+  (beginning, rest)
+}
+
 // What `settle` accepted, and the rest of each history, in the list's order.
 pub data Settlement<Action: Key + Copy + Owned, Kind: Key + Copy + Owned> {
   settled: Trace<Action, Kind>,

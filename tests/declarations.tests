@@ -52,7 +52,7 @@ fn groups() -> List<List<Declaration>> {
   ]
 }
 
-type Call = concat | starts_with | strip_prefix | common_prefix | common_extension | settle
+type Call = concat | starts_with | strip_prefix | common_prefix | common_extension | merge | settle
 
 fn combine(call: Call, a: Trace<Int, Int>, b: Trace<Int, Int>) {
   match call {
@@ -61,6 +61,7 @@ fn combine(call: Call, a: Trace<Int, Int>, b: Trace<Int, Int>) {
     :strip_prefix => _ = a.strip_prefix(b)
     :common_prefix => _ = a.common_prefix(b)
     :common_extension => _ = a.common_extension(b)
+    :merge => _ = a.independence.merge([a, b])
     :settle => _ = a.independence.settle([a, b])
   }
 }
@@ -161,6 +162,7 @@ test "declarations that store 0.0 and -0.0 count as the same" {
 }
 
 fn expect_list_refused(declaration: Declaration, histories: [Trace<Int, Int>]) {
+  expect_mix_up(() => { _ = declaration.merge(histories) })
   expect_mix_up(() => { _ = declaration.settle(histories) })
 }
 

@@ -54,3 +54,15 @@ pub fn Replicas.expected_settlement(self) -> (Log, List<Log>) {
 
   (@model.actions(settled), rejected)
 }
+
+// The merged history and the held-back parts, in canonical order.
+pub fn Replicas.expected_merge(self) -> (Log, List<Log>) {
+  var merged = Log(), held_back = List<Log>()
+  for at, log in @logs {
+    (kept, rest) = @keep(log, @logs[..at] + @logs[at + 1..])
+    merged = @join(merged, kept)
+    held_back.push(@model.actions(rest))
+  }
+
+  (@model.actions(merged), held_back)
+}
