@@ -52,7 +52,15 @@ fn groups() -> List<List<Declaration>> {
   ]
 }
 
-type Call = concat | starts_with | strip_prefix | common_prefix | common_extension | merge | settle
+type Call =
+  | concat
+  | starts_with
+  | strip_prefix
+  | common_prefix
+  | common_extension
+  | merge
+  | clashes
+  | settle
 
 fn combine(call: Call, a: Trace<Int, Int>, b: Trace<Int, Int>) {
   match call {
@@ -62,6 +70,7 @@ fn combine(call: Call, a: Trace<Int, Int>, b: Trace<Int, Int>) {
     :common_prefix => _ = a.common_prefix(b)
     :common_extension => _ = a.common_extension(b)
     :merge => _ = a.independence.merge([a, b])
+    :clashes => _ = a.independence.clashes([a, b])
     :settle => _ = a.independence.settle([a, b])
   }
 }
@@ -163,6 +172,11 @@ test "declarations that store 0.0 and -0.0 count as the same" {
 
 fn expect_list_refused(declaration: Declaration, histories: [Trace<Int, Int>]) {
   expect_mix_up(() => { _ = declaration.merge(histories) })
+  expect_mix_up(() => { _ = declaration.clashes(histories) })
+  expect_mix_up(() => {
+    _ = declaration.clashes_by(histories, itself) catch _ {}
+  })
+
   expect_mix_up(() => { _ = declaration.settle(histories) })
 }
 

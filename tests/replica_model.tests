@@ -1,7 +1,7 @@
 // A slow model of the calls on many histories, and random histories to try them on. The model
 // grows a beginning one action at a time, and doesn't call the package.
 import random
-import traces { Independence, Trace }
+import traces { Clash, Independence, Trace }
 import ./long_logs { random_declaration }
 import ./long_model { Log, Model }
 
@@ -65,4 +65,28 @@ pub fn Replicas.expected_merge(self) -> (Log, List<Log>) {
   }
 
   (@model.actions(merged), held_back)
+}
+
+// This is none if the key ties two different actions in one round of a held-back part.
+pub fn Replicas.expected_clashes(self, key: fn(Int) -> Int) -> List<Clash<Int>>? {
+  (_, parts) = @expected_merge()
+  rounds = parts.map(part => @model.rounds(part).map(round => round.sorted_by(key)))
+  for round in rounds.flat_map(of_part => of_part) {
+    if round.any(a => round.any(b => a != b and key(a) == key(b))) { return none }
+  }
+
+  var clashes = List<Clash<Int>>()
+  for position, of_part in rounds {
+    for other_position, other in parts {
+      for action in Set.of(of_part.first() else []) {
+        if @model.strip_prefix(other, [action]) is not none { continue }
+        canonical = rounds[other_position].flat_map(round => round)
+        if canonical.first_where(a => not @model.can_swap[a][action]) is some(other_action) {
+          clashes.push(Clash { position, action, other_position, other_action })
+        }
+      }
+    }
+  }
+
+  clashes.sorted_by(clash => (clash.position, key(clash.action), clash.other_position))
 }
