@@ -1,7 +1,7 @@
 // Runs each call on logs of a million events, in orders that are far apart. A call that took
 // quadratic time would go over its limit.
 import tasks
-import traces { Independence, Trace }
+import traces { Independence, Trace, itself }
 
 const workers = 10
 const steps = 100_000
@@ -9,6 +9,9 @@ const size = workers * steps
 
 // A call takes well under a second, and a quadratic one would take many minutes.
 const cpu_limit = 15s
+
+// The calls on many histories are promised to take well under this.
+const replica_limit = 10s
 
 data Event { worker: Int, step: Int }
 Event is Ordered
@@ -31,11 +34,12 @@ fn are_independent(a: Int, b: Int) -> Bool {
 fn sort_key(event: Event) -> (Int, Int) { (event.worker, event.step) }
 
 fn confirm(call: Str, is_right: concurrent fn() -> Bool) {
+  confirm_within(cpu_limit, call, is_right)
+}
+
+fn confirm_within(limit: Duration, call: Str, is_right: concurrent fn() -> Bool) {
   started = Clock.monotonic()
-  is_confirmed = tasks.isolated(
-    limits: tasks.Limits { cpu: :total(cpu_limit) },
-    is_right,
-  ) catch stop {
+  is_confirmed = tasks.isolated(limits: tasks.Limits { cpu: :total(limit) }, is_right) catch stop {
     Log.line("{call} was stopped")
     fail stop
   }
@@ -108,6 +112,11 @@ fn confirm_conflict(title: Str, left: Trace<Event, Int>, right: Trace<Event, Int
   confirm("strip_prefix", () => right.strip_prefix(left) is none)
   confirm("common_prefix", () => left.common_prefix(right).size() == shared)
   confirm("common_extension", () => left.common_extension(right) is none)
+
+  independence = left.independence
+  confirm("merge", () => independence.merge([left, right]).held_back.all(part => part.size() > 0))
+  confirm("clashes", () => independence.clashes([left, right]).size >= 2)
+  confirm("settle", () => independence.settle([left, right]).rejected[1].size() > 0)
 }
 
 fn confirm_conflicts(independence: Declaration) {
@@ -150,6 +159,43 @@ fn confirm_each_shape(independence: Declaration) {
   confirm_conflicts(independence)
 }
 
+// An access is r or w, the letters of the keys that it touches, and a number.
+fn without_number(access: Text) -> Text { access.trim_chars(ascii_set("0123456789")) }
+
+fn accesses_swap(a: Text, b: Text) -> Bool {
+  (a.starts_with("r") and b.starts_with("r")) or not a.bytes[1..].any(key => b.bytes[1..].has(key))
+}
+
+fn sizes(parts: [Trace<Text, Text>]) -> List<Int> { parts.map(part => part.size()) }
+
+// Each of the first history's reads clashes with only the very last action of the second.
+fn confirm_replicas() {
+  Console.print("\nThree replicas that share a million writes")
+  store = Independence<Text, Text>.of_rule(without_number, accesses_swap)
+  keys = "abcdefghij".char_list()
+  shared = List.filled_by(size, at => "w{keys[at % keys.size]}{at}")
+  histories = [
+    store.trace(shared + List.filled_by(steps, at => "rx{at + 1}")),
+    store.trace(shared + List.filled_by(steps, at => "wy{at + 1}") + ["wxy1"]),
+    store.trace(shared + ["wy0"]),
+  ]
+
+  confirm_within(replica_limit, "merge", () => {
+    merge = store.merge(histories)
+    merge.merged.size() == 1_000_000 and sizes(merge.held_back) == [100_000, 100_001, 1]
+  })
+
+  confirm_within(replica_limit, "clashes", () => store.clashes(histories).size == 100_002)
+  confirm_within(replica_limit, "clashes_by", () => {
+    (store.clashes_by(histories, itself) catch _ { return false }).size == 100_002
+  })
+
+  confirm_within(replica_limit, "settle", () => {
+    settlement = store.settle(histories)
+    settlement.settled.size() == 1_200_000 and sizes(settlement.rejected) == [0, 1, 1]
+  })
+}
+
 fn main() {
   Console.print("By a rule")
   confirm_each_shape(Independence.of_rule(worker_of, are_independent))
@@ -163,4 +209,5 @@ fn main() {
   }
 
   confirm_each_shape(Independence.of_pairs(worker_of, pairs))
+  confirm_replicas()
 }

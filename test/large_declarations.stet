@@ -51,6 +51,8 @@ fn confirm_each_call<Kind: Key + Copy + Owned>(title: Str, independence: Indepen
   confirm_traces("strip_prefix", [1], () => a.strip_prefix(independence.trace([0])))
   confirm_traces("common_prefix", [1], () => a.common_prefix(b))
   confirm_traces("common_extension", [0, 1, 2], () => a.common_extension(b))
+  confirm_traces("merge", [0, 1, 2], () => independence.merge([a, b]).merged)
+  confirm_traces("settle", [0, 1, 2], () => independence.settle([a, b]).settled)
 
   runs = List.filled(trace_count, independence.trace([0, 1]))
   confirm("==", () => runs.all(run => run == a))
