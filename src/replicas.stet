@@ -10,28 +10,48 @@ pub data Merge<Action: Key + Copy + Owned, Kind: Key + Copy + Owned> {
 // of the others, and the rest of it is held back. A majority counts for nothing.
 pub fn Independence.merge(self, histories: [Trace<Action, Kind>]) -> Merge<Action, Kind> {
   @check_declares_all(histories)
-  var merged = List<Action>(), held_back = List<Trace<Action, Kind>>()
-  for position in 0..histories.size {
-    (beginning, rest) = @hold_back(histories, position)
-    merged.extend(@overlap(beginning, merged).left_rest)
+
+  // Replicas mostly agree, so it's much quicker to compare each two without what they all share.
+  (shared, branches) = @branches(histories)
+  var added = List<Action>(), held_back = List<Trace<Action, Kind>>()
+  for position in 0..branches.size {
+    (beginning, rest) = @hold_back(branches, position)
+    added.extend(@overlap(beginning, added).left_rest)
     held_back.push(@trace(rest))
   }
 
-  Merge { merged: @trace(merged), held_back }
+  Merge { merged: @trace(shared + added), held_back }
 }
 
-// Cuts one history back by each of the others in turn. Returns what it keeps, and the rest.
-fn Independence.hold_back(
+// Returns a beginning that all the histories share, and what follows it in each.
+fn Independence.branches(
   self,
   histories: [Trace<Action, Kind>],
+) -> (List<Action>, List<List<Action>>) {
+  first = histories.first() else return ([], [])
+  var shared = first.sequence, branches: List<List<Action>> = [[]]
+  for at in 1..histories.size {
+    overlap = @overlap(shared, histories[at].sequence)
+    branches = branches.map(branch => overlap.left_rest + branch)
+    branches.push(overlap.right_rest)
+    shared = overlap.shared
+  }
+
+  (shared, branches)
+}
+
+// Cuts one branch back by each of the others in turn. Returns what it keeps, and the rest.
+fn Independence.hold_back(
+  self,
+  branches: [List<Action>],
   position: Size,
 ) -> (List<Action>, List<Action>) {
-  require position < histories.size
+  require position < branches.size
 
-  var beginning = histories[position].sequence, rest = List<Action>()
-  for at, other in histories {
+  var beginning = branches[position], rest = List<Action>()
+  for at, other in branches {
     if at == position { continue }
-    split = @split(beginning, other.sequence)
+    split = @split(beginning, other)
     beginning = split.shared + split.added
     rest = split.blocked + rest
   }
