@@ -20,7 +20,34 @@ fn main() {
 }
 ```
 
-demo/main.stet goes on to compare and merge a bank's logs, whose events carry data.
+Two histories conflict if no history starts with both. You can still merge all that isn't in dispute, see why the rest is held back, or settle it by rank:
+
+```stet
+import local/traces { Independence }
+
+fn key_of(write: Text) -> Text { write.cut('=').0 }
+
+fn are_different(a: Text, b: Text) -> Bool { a != b }
+
+fn main() {
+  store = Independence<Text, Text>.of_rule(key_of, are_different)
+  replicas = [store.trace(["z=0", "x=1", "y=1"]), store.trace(["x=2", "z=0"])]
+
+  merge = store.merge(replicas)
+  Console.print("{merge.merged.actions()}")  // ["y=1", "z=0"]
+  Console.print("{merge.held_back.map(part => part.actions())}")  // [["x=1"], ["x=2"]]
+
+  for clash in store.clashes(replicas) {
+    Console.print("{clash.action} against {clash.other_action}")  // x=1 against x=2, and the reverse
+  }
+
+  settlement = store.settle(replicas)
+  Console.print("{settlement.settled.actions()}")  // ["x=1", "y=1", "z=0"]
+  Console.print("{settlement.rejected.map(part => part.actions())}")  // [[], ["x=2"]]
+}
+```
+
+demo/main.stet goes on to compare, merge and settle a bank's logs, whose events carry data.
 
 ## Calls
 An action can be any value that could be a Map's key. `kind_of` gives its kind, and the kinds decide what can swap. Pass `itself` if each action is a kind of its own. `kind_of` and `rule` are stored, so they have to be named functions and not closures.
@@ -40,10 +67,16 @@ An action can be any value that could be a Map's key. `kind_of` gives its kind, 
 | `a.rounds()` | Returns the canonical form: sorted rounds of actions that can run together. |
 | `a.actions()` | Returns those rounds as one list, which can stand for the trace in a Map or a Set. |
 | `a.rounds_by(key)`, `a.actions_by(key)` | Do the same for actions that have no `<`, such as variants. The key must depend only on the action. They fail with `TiedKeys` if two different actions in one round have the same key. |
+| `independence.merge(histories)` | Keeps each history's greatest beginning that conflicts with none of the others, each taken whole. A majority counts for nothing. Returns `merged`, the shortest history that starts with all those beginnings, and `held_back`, the rest of each history. |
+| `independence.clashes(histories)` | Says why work is held back. Returns a `Clash { position, action, other_position, other_action }` for each different action in the first round of a held-back part, and each other part that doesn't start with it but has an action that it can't swap with. `other_action` is the first of those in that part's `actions()`. Entries are sorted by their first three fields. |
+| `independence.clashes_by(histories, key)` | Does the same in the order of a key. It fails with `TiedKeys` if `rounds_by(key)` does for any held-back part. |
+| `independence.settle(histories)` | Lets earlier histories outrank later ones. Each in turn adds its greatest beginning that doesn't conflict with what's settled so far. Returns `settled`, and `rejected`, the rest of each history, which blocks nobody. |
+
+Parts are traces, in the list's order, and positions count from 0. An empty list gives the empty history, no parts and no clashes.
 
 Make the traces that you combine from one `Independence`. Traces of different ones are never equal, and combining them panics. Declarations are compared by their functions and what those store, and 0.0 and -0.0 count as the same there, even if your rule tells them apart. The exception is two declarations whose functions both store a NaN, which `==` can't compare. Those count as the same if they treat the actions of both traces alike.
 
-For n actions of k different kinds, a call takes O(n k) time and O(n) memory, apart from sorting the rounds. So keep amounts and timestamps out of a kind. A million actions of ten kinds take about a tenth of a second, but 100,000 actions that are each a kind of their own can take ten seconds.
+For n actions of k different kinds, a call takes O(n k) time and O(n) memory, apart from sorting the rounds. So keep amounts and timestamps out of a kind. A million actions of ten kinds take about a tenth of a second, but 100,000 actions that are each a kind of their own can take ten seconds. A call on a list takes that time for each two of its histories, however much is held back. Three that share a million different Text actions merge in about a second.
 
 Traces share their declaration, however large it is. But a call on two traces also compares what their `kind_of` and `rule` store, so put a large table in a `Frozen` list, which `==` skips. It goes through the whole of a Map, a Set or a list that holds floats.
 

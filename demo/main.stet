@@ -1,5 +1,5 @@
 // Plans a breakfast, and compares the logs that three replicas of a bank kept.
-import traces { Independence, Trace, itself }
+import traces { Clash, Independence, Trace, itself }
 
 type Event = deposit(Text, Int) | pay_interest(Text)
 
@@ -33,7 +33,32 @@ fn print_merged(a: Trace<Event, Kind>, b: Trace<Event, Kind>) {
 
   match a.common_extension(b) {
     some(merged) => print_rounds("They merge into", merged)
-    none => Console.print("They conflict.")
+    none => {
+      Console.print("They conflict.")
+      print_rescued(a.independence, [a, b])
+    }
+  }
+}
+
+fn print_rescued(bank: Independence<Event, Kind>, replicas: [Trace<Event, Kind>]) {
+  merge = bank.merge(replicas)
+  print_rounds("Nobody disputes", merge.merged)
+  print_parts("holds back", merge.held_back)
+  for clash in bank.clashes_by(replicas, describe) {
+    Clash { position, action, other_position, other_action } = clash
+    Console.print(
+      "{action} of replica {position} clashes with {other_action} of replica {other_position}"
+    )
+  }
+
+  settlement = bank.settle(replicas)
+  print_rounds("They settle into", settlement.settled)
+  print_parts("loses", settlement.rejected)
+}
+
+fn print_parts(verb: Str, parts: [Trace<Event, Kind>]) {
+  for position, part in parts {
+    Console.print("Replica {position} {verb} {part.actions_by(describe)}")
   }
 }
 

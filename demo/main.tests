@@ -22,6 +22,17 @@ test "north merges with south, and conflicts with west" {
     The second goes on with:
       round 1: [pay_interest("ann")]
     They conflict.
+    Nobody disputes:
+      round 1: [deposit("ann", 5)]
+    Replica 0 holds back [deposit("ann", 7), pay_interest("ann")]
+    Replica 1 holds back [pay_interest("ann")]
+    deposit("ann", 7) of replica 0 clashes with pay_interest("ann") of replica 1
+    pay_interest("ann") of replica 1 clashes with deposit("ann", 7) of replica 0
+    They settle into:
+      round 1: [deposit("ann", 5), deposit("ann", 7)]
+      round 2: [pay_interest("ann")]
+    Replica 0 loses []
+    Replica 1 loses [pay_interest("ann")]
 
     """
 }
