@@ -11,6 +11,7 @@ part src/independence, src/meaning, src/overlap, src/pairs, src/remainder, src/r
 part src/split, src/replicas, src/clashes
 part proofs/swaps, proofs/leading, proofs/remainder, proofs/overlap
 part proofs/prefixes, proofs/extensions, proofs/rounds, proofs/canonical, proofs/ties
+part proofs/conflicts
 
 // A sequence of actions, up to swaps of independent neighbors. It keeps just one of its orders,
 // which callers aren't shown.
@@ -112,6 +113,11 @@ pub fn Trace.common_prefix(self, other: Trace<Action, Kind>) -> Trace<Action, Ki
 
 // Returns the shortest trace that starts with both, or none if they conflict and no trace does.
 pub fn Trace.common_extension(self, other: Trace<Action, Kind>) -> Trace<Action, Kind>? {
+  claim (result is not none) == @independence.compatible(@sequence, other.sequence)
+  claim if result is some(found) {
+    @independence.is_common_extension(found.sequence, @sequence, other.sequence)
+  }
+
   claim if result is some(found) {
     identical(found.independence, @independence)
       and @independence.extends_both(found.sequence, @sequence, other.sequence)

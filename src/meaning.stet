@@ -158,3 +158,22 @@ pub spec fn flattened<Action: Key + Copy + Owned>(rounds: [List<Action>]) -> [Ac
   last = rounds.last() else return []
   flattened(rounds[..rounds.size - 1]) + last
 }
+
+// Whether two sequences don't conflict.
+pub spec fn Independence.compatible(self, u: [Action], v: [Action]) -> Bool {
+  opaque
+  any whole: Sequence<Action> { @extends_both(whole.actions, u, v) }
+}
+
+// Whether `whole` starts with both sequences, and begins every other that does.
+pub spec fn Independence.is_common_extension(
+  self,
+  whole: [Action],
+  u: [Action],
+  v: [Action],
+) -> Bool {
+  opaque
+  @extends_both(whole, u, v) and every rival: Sequence<Action> {
+    if @extends_both(rival.actions, u, v) { @is_prefix(whole, rival.actions) }
+  }
+}

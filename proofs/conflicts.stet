@@ -1,0 +1,213 @@
+part of traces
+
+// Conflicts are always between two sequences: if each two of three are compatible, then one is
+// compatible with the common extension of the others.
+
+// This is the common extension, if there is one.
+spec fn combined<Action: Key + Copy + Owned>(u: [Action], v: [Action]) -> [Action] {
+  u + without_each(v, u)
+}
+
+pub proof fn Independence.compatible_by(self, whole: [Action], u: [Action], v: [Action]) {
+  require @extends_both(whole, u, v)
+  claim @compatible(u, v), @compatible(v, u)
+
+  witness = Sequence { actions: whole }
+  prove @extends_both(witness.actions, u, v), @extends_both(witness.actions, v, u)
+  unfold @compatible(u, v)
+  unfold @compatible(v, u)
+}
+
+// Whether a single action is compatible with a sequence.
+spec fn Independence.admits(self, u: [Action], x: Action) -> Bool {
+  @can_lead(u, x) or @can_pass(u, x)
+}
+
+proof fn Independence.prefix_past_leader(self, u: [Action], whole: [Action], x: Action) {
+  require @can_lead(whole, x)
+  claim @is_prefix(u, whole)
+    == (@admits(u, x) and @is_prefix(without_first(u, x), without_first(whole, x)))
+
+  if @is_prefix(u, whole) {
+    rest = without_each(whole, u)
+    @split_at_prefix(u, whole)
+    @same_leaders(whole, u + rest, x)
+    @leads_joined(u, rest, x)
+    @prefix_without(u, whole, x)
+  } else if @admits(u, x) and @is_prefix(without_first(u, x), without_first(whole, x)) {
+    @prefix_by_leader(x, without_first(u, x), whole)
+    @prefix_of_admitted(u, x)
+    @prefix_of_prefix(u, [x] + without_first(u, x), whole)
+  }
+}
+
+proof fn Independence.prefix_without(self, u: [Action], whole: [Action], x: Action) {
+  require @is_prefix(u, whole)
+  claim @is_prefix(without_first(u, x), without_first(whole, x))
+
+  rest = without_each(whole, u)
+  @split_at_prefix(u, whole)
+  @same_leaders(whole, u + rest, x)
+  without_first_joined(u, rest, x)
+  if u.has(x) {
+    @prefix_by(without_first(whole, x), without_first(u, x), rest)
+  } else {
+    without_first_joined(u, [], x)
+    @prefix_by(without_first(whole, x), u, without_first(rest, x))
+  }
+}
+
+proof fn Independence.prefix_of_admitted(self, u: [Action], x: Action) {
+  require @admits(u, x)
+  claim @is_prefix(u, [x] + without_first(u, x))
+
+  if @can_lead(u, x) {
+    @move_to_front(u, x)
+    @symmetric(u, [x] + without_first(u, x))
+    @prefix_by([x] + without_first(u, x), u, [])
+  } else {
+    without_first_joined(u, [], x)
+    @move_past(u, x)
+    @symmetric(u + [x], [x] + u)
+    @prefix_by([x] + u, u, [x])
+  }
+}
+
+proof fn Independence.combined_is_between(self, u: [Action], v: [Action], whole: [Action]) {
+  require @extends_both(whole, u, v)
+  decreases u.size
+  claim @is_prefix(v, combined(u, v)), @is_prefix(combined(u, v), whole)
+
+  if u.first() is some(x) {
+    rest = combined(u[1..], without_first(v, x))
+    prove combined(u, v) == [x] + rest
+    @prefix_by_leader(x, u[1..], whole)
+    @prefix_past_leader(v, whole, x)
+    @combined_is_between(u[1..], without_first(v, x), without_first(whole, x))
+    @prefix_past_leader(v, [x] + rest, x)
+    @prefix_by_leader(x, rest, whole)
+  } else {
+    @prefix_of_joined(v, [])
+  }
+}
+
+proof fn Independence.combined_extends_both(self, u: [Action], v: [Action]) {
+  require @compatible(u, v)
+  claim @extends_both(combined(u, v), u, v), @compatible(v, u)
+
+  @prefix_of_joined(u, without_each(v, u))
+  prove every whole: Sequence<Action> {
+    if @extends_both(whole.actions, u, v) { @is_prefix(v, combined(u, v)) }
+  } by {
+    @combined_is_between(u, v, whole.actions)
+  }
+
+  unfold @compatible(u, v)
+  @compatible_by(combined(u, v), u, v)
+}
+
+proof fn Independence.prefix_is_compatible(self, prefix: [Action], u: [Action], v: [Action]) {
+  require @is_prefix(prefix, u), @compatible(u, v)
+  claim @compatible(prefix, v), @compatible(v, prefix)
+
+  @combined_extends_both(u, v)
+  @prefix_of_prefix(prefix, u, combined(u, v))
+  @compatible_by(combined(u, v), prefix, v)
+}
+
+// Compatibility can be tested one action at a time.
+proof fn Independence.compatible_by_leader(self, x: Action, u: [Action], v: [Action]) {
+  claim @compatible([x] + u, v) == (@admits(v, x) and @compatible(u, without_first(v, x)))
+
+  rest = combined(u, without_first(v, x))
+  prove combined([x] + u, v) == [x] + rest
+  @prefix_after([x], u, rest)
+  @prefix_past_leader(v, [x] + rest, x)
+  if @compatible([x] + u, v) {
+    @combined_extends_both([x] + u, v)
+    @compatible_by(rest, u, without_first(v, x))
+  } else if @admits(v, x) and @compatible(u, without_first(v, x)) {
+    @combined_extends_both(u, without_first(v, x))
+    @compatible_by([x] + rest, [x] + u, v)
+  }
+}
+
+proof fn Independence.combined_is_compatible(self, u: [Action], v: [Action], w: [Action]) {
+  require @compatible(u, v), @compatible(u, w), @compatible(v, w)
+  decreases u.size
+  claim @compatible(combined(u, v), w)
+
+  if u.first() is some(x) {
+    @compatible_by_leader(x, u[1..], v)
+    @compatible_by_leader(x, u[1..], w)
+    prove @compatible(without_first(v, x), without_first(w, x)) by {
+      @combined_extends_both(v, w)
+      @prefix_without(v, combined(v, w), x)
+      @prefix_without(w, combined(v, w), x)
+      @compatible_by(without_first(combined(v, w), x), without_first(v, x), without_first(w, x))
+    }
+
+    @combined_is_compatible(u[1..], without_first(v, x), without_first(w, x))
+    @compatible_by_leader(x, combined(u[1..], without_first(v, x)), w)
+  }
+}
+
+pub proof fn Independence.extension_begins(
+  self,
+  whole: [Action],
+  u: [Action],
+  v: [Action],
+  rival: [Action],
+) {
+  require @is_common_extension(whole, u, v)
+  claim @extends_both(whole, u, v), @is_prefix(whole, rival) == @extends_both(rival, u, v)
+
+  unfold @is_common_extension(whole, u, v)
+  witness = Sequence { actions: rival }
+  prove if @extends_both(witness.actions, u, v) { @is_prefix(whole, witness.actions) }
+  if @is_prefix(whole, rival) {
+    @prefix_of_prefix(u, whole, rival)
+    @prefix_of_prefix(v, whole, rival)
+  }
+}
+
+pub proof fn Independence.extension_is_compatible(
+  self,
+  whole: [Action],
+  u: [Action],
+  v: [Action],
+  w: [Action],
+) {
+  require @is_common_extension(whole, u, v), @compatible(u, w), @compatible(v, w)
+  claim @compatible(whole, w), @compatible(w, whole)
+
+  @extension_begins(whole, u, v, combined(u, v))
+  @compatible_by(whole, u, v)
+  @combined_extends_both(u, v)
+  @combined_is_compatible(u, v, w)
+  @prefix_is_compatible(whole, combined(u, v), w)
+}
+
+// A conflict doesn't depend on the order that a sequence is given in.
+pub proof fn Independence.same_conflicts(self, u: [Action], v: [Action], other: [Action]) {
+  require @equivalent(u, v)
+  claim @compatible(u, other) == @compatible(v, other),
+    @compatible(other, u) == @compatible(other, v)
+
+  @prefix_of_joined(u, [])
+  @same_prefixes(u, v, u)
+  if @compatible(other, u) { @combined_extends_both(other, u) }
+  if @compatible(other, v) { @combined_extends_both(other, v) }
+  if @compatible(u, other) { @prefix_is_compatible(v, u, other) }
+  if @compatible(v, other) { @prefix_is_compatible(u, v, other) }
+}
+
+pub proof fn Independence.compatible_after(self, shared: [Action], u: [Action], v: [Action]) {
+  decreases shared.size
+  claim @compatible(shared + u, shared + v) == @compatible(u, v)
+
+  if shared.first() is some(x) {
+    @compatible_by_leader(x, shared[1..] + u, shared + v)
+    @compatible_after(shared[1..], u, v)
+  }
+}
