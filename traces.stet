@@ -11,7 +11,7 @@ part src/independence, src/meaning, src/overlap, src/pairs, src/remainder, src/r
 part src/split, src/replicas, src/clashes
 part proofs/swaps, proofs/leading, proofs/remainder, proofs/overlap
 part proofs/prefixes, proofs/extensions, proofs/rounds, proofs/canonical, proofs/ties
-part proofs/conflicts
+part proofs/conflicts, proofs/split
 
 // A sequence of actions, up to swaps of independent neighbors. It keeps just one of its orders,
 // which callers aren't shown.
@@ -134,8 +134,8 @@ pub fn Trace.common_extension(self, other: Trace<Action, Kind>) -> Trace<Action,
   @check_same_independence(other)
   overlap = @independence.overlap(@sequence, other.sequence)
   proof {
-    @independence.extension_exists(@sequence, other.sequence, overlap)
-    @independence.extension_is_least(@sequence, other.sequence, overlap)
+    Overlap { shared, left_rest, right_rest } = overlap
+    @independence.rests_decide_extension(@sequence, other.sequence, shared, left_rest, right_rest)
   }
 
   if not @independence.can_all_swap(overlap.left_rest, overlap.right_rest) { return none }

@@ -22,14 +22,14 @@ proof fn Independence.extension_exists(
   self,
   left: [Action],
   right: [Action],
-  overlap: Overlap<Action>,
+  shared: [Action],
+  left_rest: [Action],
+  right_rest: [Action],
 ) {
-  require @is_overlap(left, right, overlap)
-  claim if @all_independent(overlap.left_rest, overlap.right_rest) {
-    @extends_both(left + overlap.right_rest, left, right)
-  }
+  require @equivalent(left, shared + left_rest), @equivalent(right, shared + right_rest)
+  require @diverge(left_rest, right_rest)
+  claim if @all_independent(left_rest, right_rest) { @extends_both(left + right_rest, left, right) }
 
-  Overlap { shared, left_rest, right_rest } = overlap
   whole = left + right_rest
   if @all_independent(left_rest, right_rest) {
     @prefix_by(whole, left, right_rest)
@@ -71,16 +71,17 @@ proof fn Independence.extension_is_least(
   self,
   left: [Action],
   right: [Action],
-  overlap: Overlap<Action>,
+  shared: [Action],
+  left_rest: [Action],
+  right_rest: [Action],
 ) {
-  require @is_overlap(left, right, overlap)
+  require @equivalent(left, shared + left_rest), @equivalent(right, shared + right_rest)
+  require @diverge(left_rest, right_rest)
   claim every rival: Sequence<Action> {
     if @extends_both(rival.actions, left, right) {
-      @all_independent(overlap.left_rest, overlap.right_rest)
-        and @is_prefix(left + overlap.right_rest, rival.actions)
+      @all_independent(left_rest, right_rest) and @is_prefix(left + right_rest, rival.actions)
     }
   } by {
-    Overlap { shared, left_rest, right_rest } = overlap
     whole = rival.actions
     rest = without_each(whole, shared)
     @cancel_shared(left, shared, left_rest, whole)
@@ -113,4 +114,24 @@ proof fn Independence.cancel_shared(
   @symmetric(whole, shared + after_shared)
   @reorder_whole(shared + rest, whole, shared + after_shared)
   @prefix_after(shared, rest, after_shared)
+}
+
+proof fn Independence.rests_decide_extension(
+  self,
+  left: [Action],
+  right: [Action],
+  shared: [Action],
+  left_rest: [Action],
+  right_rest: [Action],
+) {
+  require @equivalent(left, shared + left_rest), @equivalent(right, shared + right_rest)
+  require @diverge(left_rest, right_rest)
+  claim @compatible(left, right) == @all_independent(left_rest, right_rest)
+  claim if @compatible(left, right) { @is_common_extension(left + right_rest, left, right) }
+
+  @extension_exists(left, right, shared, left_rest, right_rest)
+  @extension_is_least(left, right, shared, left_rest, right_rest)
+  unfold @compatible(left, right)
+  unfold @is_common_extension(left + right_rest, left, right)
+  if @all_independent(left_rest, right_rest) { @compatible_by(left + right_rest, left, right) }
 }

@@ -177,3 +177,98 @@ pub spec fn Independence.is_common_extension(
     if @extends_both(rival.actions, u, v) { @is_prefix(whole, rival.actions) }
   }
 }
+
+pub spec fn logs_of<Action: Key + Copy + Owned, Kind: Key + Copy + Owned>(
+  histories: [Trace<Action, Kind>],
+) -> [List<Action>] {
+  histories.map(history => history.sequence)
+}
+
+pub spec fn Independence.is_undisputed(self, sequence: [Action], others: [List<Action>]) -> Bool {
+  every other in others { @compatible(sequence, other) }
+}
+
+// Whether `beginning` is the greatest of a log's that conflicts with none of the others, and `rest`
+// is what follows it.
+pub spec fn Independence.keeps(
+  self,
+  log: [Action],
+  others: [List<Action>],
+  beginning: [Action],
+  rest: [Action],
+) -> Bool {
+  opaque
+  @equivalent(log, beginning + rest)
+    and @is_undisputed(beginning, others)
+    and every rival: Sequence<Action> {
+      if @is_prefix(rival.actions, log) and @is_undisputed(rival.actions, others) {
+        @is_prefix(rival.actions, beginning)
+      }
+    }
+}
+
+// How settling went: the beginning that was accepted of each log, and what was settled before each
+// log's turn and after the last.
+pub spec data Turns<Action: Key + Copy + Owned> {
+  accepted: List<List<Action>>,
+  settled: List<List<Action>>,
+}
+
+pub spec fn Independence.are_turns(
+  self,
+  logs: [List<Action>],
+  turns: Turns<Action>,
+  rejected: [List<Action>],
+) -> Bool {
+  Turns { accepted, settled } = turns
+  accepted.size == logs.size
+    and rejected.size == logs.size
+    and settled.size == logs.size + 1
+    and settled[0].size == 0
+    and every at, log in logs {
+      @keeps(log, [settled[at]], accepted[at], rejected[at])
+        and @is_common_extension(settled[at + 1], settled[at], accepted[at])
+    }
+}
+
+pub spec fn Independence.is_settlement(
+  self,
+  logs: [List<Action>],
+  settled: [Action],
+  rejected: [List<Action>],
+) -> Bool {
+  any turns: Turns<Action> {
+    @are_turns(logs, turns, rejected) and turns.settled[logs.size] == settled
+  }
+}
+
+spec fn Independence.declares_all(self, histories: [Trace<Action, Kind>]) -> Bool {
+  every history in histories { @declares(history, histories) }
+}
+
+// Whether a history's declaration counts as this one, when it's combined with some others.
+spec fn Independence.declares(
+  self,
+  history: Trace<Action, Kind>,
+  others: [Trace<Action, Kind>],
+) -> Bool {
+  theirs = history.independence
+  self == theirs
+    or (self != self
+      and theirs != theirs
+      and every other in others { @swaps_alike(theirs, other.sequence + history.sequence) })
+}
+
+spec fn Independence.swaps_alike(
+  self,
+  other: Independence<Action, Kind>,
+  actions: [Action],
+) -> Bool {
+  every a in actions {
+    every b in actions { @independent(a, b) == other.independent(a, b) }
+  }
+}
+
+spec fn Independence.made_all(self, parts: [Trace<Action, Kind>]) -> Bool {
+  every part in parts { identical(part.independence, self) }
+}

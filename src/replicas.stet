@@ -68,10 +68,23 @@ pub data Settlement<Action: Key + Copy + Owned, Kind: Key + Copy + Owned> {
 // Combines histories, with earlier ones outranking later ones. Each adds its greatest beginning
 // that doesn't conflict with what's settled so far. The rest of it is rejected, and blocks nobody.
 pub fn Independence.settle(self, histories: [Trace<Action, Kind>]) -> Settlement<Action, Kind> {
+  claim @is_settlement(logs_of(histories), result.settled.sequence, logs_of(result.rejected))
+  claim identical(result.settled.independence, self), @made_all(result.rejected)
+  claim @declares_all(histories)
+
   @check_declares_all(histories)
   var settled = List<Action>(), rejected = List<Trace<Action, Kind>>()
-  for history in histories {
+  spec var turns = Turns<Action> { accepted: [], settled: [[]] }
+  for at, history in histories {
+    invariant @are_turns(logs_of(histories)[..at], turns, logs_of(rejected))
+    invariant turns.settled[at] == settled, @made_all(rejected)
+
     split = @split(history.sequence, settled)
+    spec turns = Turns {
+      accepted: turns.accepted + [split.shared + split.added],
+      settled: turns.settled + [settled + split.added],
+    }
+
     settled.extend(split.added)
     rejected.push(@trace(split.blocked))
   }
@@ -79,11 +92,23 @@ pub fn Independence.settle(self, histories: [Trace<Action, Kind>]) -> Settlement
   Settlement { settled: @trace(settled), rejected }
 }
 
-// Panics unless each history was made from this declaration. If `==` can't show that, because of a
-// NaN, the two have to agree wherever that history meets another.
+// Panics unless each history was made from this declaration.
 fn Independence.check_declares_all(self, histories: [Trace<Action, Kind>]) {
-  for history in histories {
-    if self == history.independence { continue }
-    for other in histories { @trace(other.sequence).check_same_independence(history) }
+  claim @declares_all(histories)
+
+  for history in histories { @check_declares(history, histories) }
+}
+
+// If a NaN stops `==` from showing that two declarations are the same, they have to agree wherever
+// the history meets another.
+fn Independence.check_declares(self, history: Trace<Action, Kind>, others: [Trace<Action, Kind>]) {
+  require not others.is_empty()
+  claim @declares(history, others)
+
+  if self == history.independence { return }
+  for at, other in others {
+    invariant at == 0 or @declares(history, others[..at])
+
+    @trace(other.sequence).check_same_independence(history)
   }
 }
