@@ -153,3 +153,30 @@ proof fn Independence.cut_is_greatest(
 
   unfold @keeps(log, others, beginning, rest)
 }
+
+proof fn Independence.begins_kept(
+  self,
+  log: [Action],
+  others: [List<Action>],
+  beginning: [Action],
+  rest: [Action],
+  rival: [Action],
+) {
+  require @keeps(log, others, beginning, rest)
+  claim @equivalent(log, beginning + rest),
+    @is_prefix(beginning, log),
+    @is_undisputed(beginning, others)
+  claim @is_prefix(rival, beginning) == (@is_prefix(rival, log) and @is_undisputed(rival, others))
+
+  unfold @keeps(log, others, beginning, rest)
+  witness = Sequence { actions: rival }
+  prove if @is_prefix(witness.actions, log) and @is_undisputed(witness.actions, others) {
+    @is_prefix(witness.actions, beginning)
+  }
+
+  @prefix_by(log, beginning, rest)
+  if @is_prefix(rival, beginning) {
+    @prefix_of_prefix(rival, beginning, log)
+    @prefix_is_undisputed(rival, beginning, others)
+  }
+}

@@ -207,6 +207,44 @@ pub spec fn Independence.keeps(
     }
 }
 
+pub spec fn Independence.extends_all(self, whole: [Action], logs: [List<Action>]) -> Bool {
+  every log in logs { @is_prefix(log, whole) }
+}
+
+pub spec fn Independence.is_least_extension(self, whole: [Action], logs: [List<Action>]) -> Bool {
+  opaque
+  @extends_all(whole, logs) and every rival: Sequence<Action> {
+    if @extends_all(rival.actions, logs) { @is_prefix(whole, rival.actions) }
+  }
+}
+
+// A beginning never conflicts with its own log, so that can be counted among the others.
+pub spec fn Independence.merges_by_keeping(
+  self,
+  logs: [List<Action>],
+  beginnings: [List<Action>],
+  merged: [Action],
+  held_back: [List<Action>],
+) -> Bool {
+  beginnings.size == logs.size
+    and held_back.size == logs.size
+    and @is_least_extension(merged, beginnings)
+    and every at, log in logs { @keeps(log, logs, beginnings[at], held_back[at]) }
+}
+
+pub spec data Kept<Action: Key + Copy + Owned> { beginnings: List<List<Action>> }
+
+pub spec fn Independence.is_merge(
+  self,
+  logs: [List<Action>],
+  merged: [Action],
+  held_back: [List<Action>],
+) -> Bool {
+  any chosen: Kept<Action> {
+    @merges_by_keeping(logs, chosen.beginnings, merged, held_back)
+  }
+}
+
 // How settling went: the beginning that was accepted of each log, and what was settled before each
 // log's turn and after the last.
 pub spec data Turns<Action: Key + Copy + Owned> {

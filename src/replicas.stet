@@ -9,17 +9,55 @@ pub data Merge<Action: Key + Copy + Owned, Kind: Key + Copy + Owned> {
 // Combines all that no history disputes. Each keeps its greatest beginning that conflicts with none
 // of the others, and the rest of it is held back. A majority counts for nothing.
 pub fn Independence.merge(self, histories: [Trace<Action, Kind>]) -> Merge<Action, Kind> {
+  spec logs = logs_of(histories)
+
+  claim @is_merge(logs, result.merged.sequence, logs_of(result.held_back))
+  claim identical(result.merged.independence, self), @made_all(result.held_back)
+  claim @declares_all(histories)
+
+  // No replica has to undo anything to accept the merged history.
+  claim @is_undisputed(result.merged.sequence, logs)
+
   @check_declares_all(histories)
 
   // Replicas mostly agree, so it's much quicker to compare each two without what they all share.
   (shared, branches) = @branches(histories)
   var added = List<Action>(), held_back = List<Trace<Action, Kind>>()
+  spec var chosen = Kept<Action> { beginnings: [] }
+  proof @shared_is_undisputed(logs, shared, branches)
   for position in 0..branches.size {
+    invariant chosen.beginnings.size == position, held_back.size == position, @made_all(held_back)
+    invariant every at, part in held_back {
+      @keeps(logs[at], logs, chosen.beginnings[at], part.sequence)
+    }
+
+    invariant @is_undisputed(shared + added, logs)
+    invariant if position == 0 {
+      added.size == 0
+    } else {
+      @is_least_extension(shared + added, chosen.beginnings)
+    }
+
     (beginning, rest) = @hold_back(branches, position)
-    added.extend(@overlap(beginning, added).left_rest)
+    overlap = @overlap(beginning, added)
+    proof {
+      @keeps_after(logs, shared, branches, position, beginning, rest)
+      @add_undisputed(logs, position, shared, added, beginning, overlap)
+      @prefix_of_joined(shared, beginning)
+      @extend_one_more(
+        chosen.beginnings,
+        shared + added,
+        shared + beginning,
+        shared + added + overlap.left_rest,
+      )
+    }
+
+    spec chosen = Kept { beginnings: chosen.beginnings + [shared + beginning] }
+    added.extend(overlap.left_rest)
     held_back.push(@trace(rest))
   }
 
+  proof @empty_is_least()
   Merge { merged: @trace(shared + added), held_back }
 }
 
@@ -28,10 +66,18 @@ fn Independence.branches(
   self,
   histories: [Trace<Action, Kind>],
 ) -> (List<Action>, List<List<Action>>) {
+  spec logs = logs_of(histories)
+
+  claim @are_branches(logs, result.0, result.1), histories.size > 0 or result.0.size == 0
+
   first = histories.first() else return ([], [])
   var shared = first.sequence, branches: List<List<Action>> = [[]]
+  proof @reflexive(shared)
   for at in 1..histories.size {
+    invariant @are_branches(logs[..at], shared, branches)
+
     overlap = @overlap(shared, histories[at].sequence)
+    proof @shorten_shared(logs[..at], shared, branches, overlap.shared, overlap.left_rest)
     branches = branches.map(branch => overlap.left_rest + branch)
     branches.push(overlap.right_rest)
     shared = overlap.shared
@@ -47,11 +93,17 @@ fn Independence.hold_back(
   position: Size,
 ) -> (List<Action>, List<Action>) {
   require position < branches.size
+  claim @keeps(branches[position], branches, result.0, result.1)
 
   var beginning = branches[position], rest = List<Action>()
+  proof @keeps_all(beginning)
   for at, other in branches {
+    invariant @keeps(branches[position], branches[..at], beginning, rest)
+
+    proof @own_log_cuts_nothing(branches[position], branches[..at], beginning, rest)
     if at == position { continue }
     split = @split(beginning, other)
+    proof @cut_again(branches[position], branches[..at], beginning, rest, other, split)
     beginning = split.shared + split.added
     rest = split.blocked + rest
   }

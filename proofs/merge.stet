@@ -1,0 +1,241 @@
+part of traces
+
+// Cutting a log back by each other in turn leaves its greatest undisputed beginning. What all the
+// logs share can be left out, and put back afterward.
+
+proof fn Independence.keeps_all(self, log: [Action]) {
+  claim @keeps(log, [], log, [])
+
+  @reflexive(log)
+  unfold @keeps(log, [], log, [])
+}
+
+proof fn Independence.own_log_cuts_nothing(
+  self,
+  log: [Action],
+  others: [List<Action>],
+  beginning: [Action],
+  rest: [Action],
+) {
+  require @keeps(log, others, beginning, rest)
+  claim @keeps(log, others + [log], beginning, rest)
+
+  @begins_kept(log, others, beginning, rest, [])
+  @prefix_of_joined(log, [])
+  @compatible_by(log, beginning, log)
+  unfold @keeps(log, others, beginning, rest)
+  unfold @keeps(log, others + [log], beginning, rest)
+}
+
+proof fn Independence.cut_again(
+  self,
+  log: [Action],
+  others: [List<Action>],
+  beginning: [Action],
+  rest: [Action],
+  other: [Action],
+  split: Split<Action>,
+) {
+  shorter = split.shared + split.added
+
+  require @keeps(log, others, beginning, rest), @keeps(beginning, [other], shorter, split.blocked)
+
+  claim @keeps(log, others + [other], shorter, split.blocked + rest)
+
+  @begins_kept(beginning, [other], shorter, split.blocked, [])
+  @begins_kept(log, others, beginning, rest, shorter)
+  @append(beginning, shorter + split.blocked, rest)
+  @transitive(log, beginning + rest, shorter + split.blocked + rest)
+  prove every rival: Sequence<Action> {
+    if @is_prefix(rival.actions, log) and @is_undisputed(rival.actions, others + [other]) {
+      @is_prefix(rival.actions, shorter)
+    }
+  } by {
+    @begins_kept(log, others, beginning, rest, rival.actions)
+    @begins_kept(beginning, [other], shorter, split.blocked, rival.actions)
+  }
+
+  unfold @keeps(log, others + [other], shorter, split.blocked + rest)
+}
+
+spec fn Independence.are_branches(
+  self,
+  logs: [List<Action>],
+  shared: [Action],
+  branches: [List<Action>],
+) -> Bool {
+  branches.size == logs.size and every at, log in logs { @equivalent(log, shared + branches[at]) }
+}
+
+proof fn Independence.shorten_shared(
+  self,
+  logs: [List<Action>],
+  shared: [Action],
+  branches: [List<Action>],
+  shorter: [Action],
+  rest: [Action],
+) {
+  require @are_branches(logs, shared, branches), @equivalent(shared, shorter + rest)
+  claim every at, log in logs { @equivalent(log, shorter + rest + branches[at]) } by {
+    @append(shared, shorter + rest, branches[at])
+    @transitive(log, shared + branches[at], shorter + rest + branches[at])
+  }
+}
+
+proof fn Independence.shared_is_undisputed(
+  self,
+  logs: [List<Action>],
+  shared: [Action],
+  branches: [List<Action>],
+) {
+  require @are_branches(logs, shared, branches)
+  claim every at, log in logs { @compatible(shared, log) } by {
+    @prefix_by(log, shared, branches[at])
+    @prefix_of_joined(log, [])
+    @compatible_by(log, shared, log)
+  }
+}
+
+proof fn Independence.undisputed_after(
+  self,
+  logs: [List<Action>],
+  shared: [Action],
+  branches: [List<Action>],
+  u: [Action],
+) {
+  require @are_branches(logs, shared, branches)
+  claim @is_undisputed(shared + u, logs) == @is_undisputed(u, branches)
+
+  prove every at, log in logs { @compatible(shared + u, log) == @compatible(u, branches[at]) } by {
+    @same_conflicts(log, shared + branches[at], shared + u)
+    @compatible_after(shared, u, branches[at])
+  }
+}
+
+proof fn Independence.keeps_after(
+  self,
+  logs: [List<Action>],
+  shared: [Action],
+  branches: [List<Action>],
+  at: Int,
+  beginning: [Action],
+  rest: [Action],
+) {
+  require @are_branches(logs, shared, branches), 0 <= at < logs.size
+  require @keeps(branches[at], branches, beginning, rest)
+  claim @keeps(logs[at], logs, shared + beginning, rest)
+  claim @is_prefix(shared + beginning, logs[at]), @is_undisputed(shared + beginning, logs)
+
+  @begins_kept(branches[at], branches, beginning, rest, [])
+  @replace_rest(logs[at], shared, branches[at], beginning + rest)
+  @undisputed_after(logs, shared, branches, beginning)
+  prove every x: Action {
+    if @can_lead(rest, x) { not @is_undisputed(shared + beginning + [x], logs) }
+  } by {
+    @leader_is_disputed(branches[at], branches, beginning, rest, x)
+    @undisputed_after(logs, shared, branches, beginning + [x])
+  }
+
+  @cut_is_greatest(logs[at], logs, shared + beginning, rest)
+  @prefix_by(logs[at], shared + beginning, rest)
+}
+
+proof fn Independence.leader_is_disputed(
+  self,
+  log: [Action],
+  others: [List<Action>],
+  beginning: [Action],
+  rest: [Action],
+  x: Action,
+) {
+  require @keeps(log, others, beginning, rest), @can_lead(rest, x)
+  claim not @is_undisputed(beginning + [x], others), @is_prefix(beginning + [x], log)
+
+  @begins_kept(log, others, beginning, rest, beginning + [x])
+  @grow_prefix(log, beginning, rest, x)
+  if @is_prefix(beginning + [x], beginning) { @split_at_prefix(beginning + [x], beginning) }
+}
+
+proof fn Independence.add_undisputed(
+  self,
+  logs: [List<Action>],
+  at: Int,
+  shared: [Action],
+  added: [Action],
+  beginning: [Action],
+  overlap: Overlap<Action>,
+) {
+  merged = shared + added
+  next = shared + beginning
+
+  require 0 <= at < logs.size, @is_prefix(next, logs[at]), @is_overlap(beginning, added, overlap)
+  require @is_undisputed(merged, logs), @is_undisputed(next, logs)
+
+  claim @is_common_extension(merged + overlap.left_rest, merged, next)
+  claim @is_undisputed(merged + overlap.left_rest, logs)
+
+  @combined_extends_both(merged, logs[at])
+  @prefix_is_compatible(next, logs[at], merged)
+  @prepend(shared, added, overlap.shared + overlap.right_rest)
+  @prepend(shared, beginning, overlap.shared + overlap.left_rest)
+  @rests_decide_extension(
+    merged,
+    next,
+    shared + overlap.shared,
+    overlap.right_rest,
+    overlap.left_rest,
+  )
+  prove every log in logs { @compatible(merged + overlap.left_rest, log) } by {
+    @extension_is_compatible(merged + overlap.left_rest, merged, next, log)
+  }
+}
+
+proof fn Independence.empty_is_least(self) {
+  claim @is_least_extension([], [])
+
+  prove every rival: Sequence<Action> { @is_prefix([], rival.actions) } by {
+    @empty_prefix(rival.actions)
+  }
+
+  unfold @is_least_extension([], [])
+}
+
+proof fn Independence.least_begins(self, whole: [Action], logs: [List<Action>], rival: [Action]) {
+  require @is_least_extension(whole, logs)
+  claim @extends_all(whole, logs), if @extends_all(rival, logs) { @is_prefix(whole, rival) }
+
+  unfold @is_least_extension(whole, logs)
+  witness = Sequence { actions: rival }
+  prove if @extends_all(witness.actions, logs) { @is_prefix(whole, witness.actions) }
+}
+
+proof fn Independence.extend_one_more(
+  self,
+  logs: [List<Action>],
+  before: [Action],
+  next: [Action],
+  after: [Action],
+) {
+  require if logs.size == 0 { @is_prefix(before, next) } else { @is_least_extension(before, logs) }
+  require @is_common_extension(after, before, next)
+  claim @is_least_extension(after, logs + [next])
+
+  @extension_begins(after, before, next, [])
+  prove every log in logs { @is_prefix(log, after) } by {
+    @least_begins(before, logs, [])
+    @prefix_of_prefix(log, before, after)
+  }
+
+  prove every rival: Sequence<Action> {
+    if @extends_all(rival.actions, logs + [next]) { @is_prefix(after, rival.actions) }
+  } by {
+    @extension_begins(after, before, next, rival.actions)
+    if logs.size == 0 {
+      @prefix_of_prefix(before, next, rival.actions)
+    } else {
+      @least_begins(before, logs, rival.actions)
+    }
+  }
+
+  unfold @is_least_extension(after, logs + [next])
+}
