@@ -1,6 +1,6 @@
 // These laws are about several calls, which they make as an importer would. Each holds for any
 // declaration of independence. The file is only here for its proofs, and can't be imported.
-import ./traces { Independence, Sequence }
+import ./traces { Independence, Sequence, Trace, logs_of }
 
 type Declaration = Independence<Int, Int>
 
@@ -297,4 +297,68 @@ proof fn same_prefixes_of_both(
 
   independence.same_prefixes(left.original, left.swapped, other)
   independence.same_prefixes(right.original, right.swapped, other)
+}
+
+// The laws from here on are about the calls on a list of histories.
+fn traces_of(independence: Declaration, logs: [List<Int>]) -> List<Trace<Int, Int>> {
+  claim logs_of(result) == logs
+
+  logs.map(log => independence.trace(log))
+}
+
+// The merged history followed by a held-back part is its common extension with that part's history.
+pub fn held_back_part_can_be_put_back(
+  independence: Declaration,
+  logs: [List<Int>],
+  at: Size,
+) -> Bool {
+  require at < logs.size
+  claim result
+
+  merge = independence.merge(traces_of(independence, logs))
+  extension = merge.merged.common_extension(independence.trace(logs[at])) else return false
+  proof {
+    (merged, parts) = (merge.merged.some_order(), logs_of(merge.held_back))
+    independence.held_back_follows(logs, merged, parts, at)
+    independence.reflexive(merged)
+    independence.reflexive(logs[at])
+    independence.same_extension(
+      merged + parts[at],
+      merged,
+      logs[at],
+      extension.some_order(),
+      merged,
+      logs[at],
+    )
+  }
+
+  merge.merged.concat(merge.held_back[at]) == extension
+}
+
+// Two lists of the same histories have the same merged history, and hold back the same part of
+// each. That's so however the lists or the logs are ordered, and whatever is repeated.
+pub fn merge_ignores_order_and_repeats(
+  independence: Declaration,
+  u: [List<Int>],
+  v: [List<Int>],
+  i: Size,
+  j: Size,
+) -> Bool {
+  claim if independence.have_same_histories(u, v) { result }
+
+  first = independence.merge(traces_of(independence, u))
+  second = independence.merge(traces_of(independence, v))
+  is_same_history =
+    i < u.size and j < v.size and independence.trace(u[i]) == independence.trace(v[j])
+  proof if independence.have_same_histories(u, v) {
+    (u_merged, u_parts) = (first.merged.some_order(), logs_of(first.held_back))
+    (v_merged, v_parts) = (second.merged.some_order(), logs_of(second.held_back))
+    independence.same_merged(u, u_merged, u_parts, v, v_merged, v_parts)
+    if is_same_history {
+      independence.same_held_back(u, u_merged, u_parts, v, v_merged, v_parts, i, j)
+    }
+  }
+
+  first.merged == second.merged
+    and (not is_same_history or first.held_back[i] == second.held_back[j])
 }

@@ -211,3 +211,25 @@ pub proof fn Independence.compatible_after(self, shared: [Action], u: [Action], 
     @compatible_after(shared[1..], u, v)
   }
 }
+
+pub proof fn Independence.same_extension(
+  self,
+  first: [Action],
+  u: [Action],
+  v: [Action],
+  second: [Action],
+  same_u: [Action],
+  same_v: [Action],
+) {
+  require @is_common_extension(first, u, v), @is_common_extension(second, same_u, same_v)
+  require @equivalent(u, same_u), @equivalent(v, same_v)
+  claim @equivalent(first, second)
+
+  @extension_begins(first, u, v, second)
+  @extension_begins(second, same_u, same_v, first)
+  @same_prefixes(u, same_u, first)
+  @same_prefixes(v, same_v, first)
+  @same_prefixes(u, same_u, second)
+  @same_prefixes(v, same_v, second)
+  @antisymmetric(first, second)
+}

@@ -310,3 +310,13 @@ spec fn Independence.swaps_alike(
 spec fn Independence.made_all(self, parts: [Trace<Action, Kind>]) -> Bool {
   every part in parts { identical(part.independence, self) }
 }
+
+// Whether each log of either list is in the other, in some order that swaps can give it.
+pub spec fn Independence.have_same_histories(self, u: [List<Action>], v: [List<Action>]) -> Bool {
+  (every log in u {
+    any other in v { @equivalent(log, other) }
+  })
+    and every log in v {
+      any other in u { @equivalent(other, log) }
+    }
+}
