@@ -1,6 +1,6 @@
 // These laws are about several calls, which they make as an importer would. Each holds for any
 // declaration of independence. The file is only here for its proofs, and can't be imported.
-import ./traces { Independence, Sequence, Trace, logs_of }
+import ./traces { Independence, Merge, Sequence, Settlement, Trace, logs_of }
 
 type Declaration = Independence<Int, Int>
 
@@ -361,4 +361,36 @@ pub fn merge_ignores_order_and_repeats(
 
   first.merged == second.merged
     and (not is_same_history or first.held_back[i] == second.held_back[j])
+}
+
+// The settled history starts with the merged one, and with the first of the list.
+pub fn settling_keeps_first_and_merged(independence: Declaration, logs: [List<Int>]) -> Bool {
+  claim result
+
+  histories = traces_of(independence, logs)
+  Merge { merged, held_back } = independence.merge(histories)
+  Settlement { settled, rejected } = independence.settle(histories)
+  proof independence.settled_extends_merged(
+    logs,
+    settled.some_order(),
+    logs_of(rejected),
+    merged.some_order(),
+    logs_of(held_back),
+  )
+
+  settled.starts_with(merged) and (histories.is_empty() or settled.starts_with(histories[0]))
+}
+
+pub fn settle_ignores_order(independence: Declaration, u: [List<Int>], v: [List<Int>]) -> Bool {
+  claim if independence.each_equivalent(u, v) { result }
+
+  first = independence.settle(traces_of(independence, u))
+  second = independence.settle(traces_of(independence, v))
+  proof if independence.each_equivalent(u, v) {
+    (u_settled, u_parts) = (first.settled.some_order(), logs_of(first.rejected))
+    (v_settled, v_parts) = (second.settled.some_order(), logs_of(second.rejected))
+    independence.same_settlement(u, u_settled, u_parts, v, v_settled, v_parts)
+  }
+
+  first == second
 }

@@ -244,3 +244,8 @@ pub proof fn Independence.same_held_back(
     @same_kept(u[i], u, of_u.beginnings[i], u_parts[i], v[j], v, of_v.beginnings[j], v_parts[j])
   }
 }
+
+pub proof fn Independence.same_histories_in_place(self, u: [List<Action>], v: [List<Action>]) {
+  require @each_equivalent(u, v)
+  claim @have_same_histories(u, v)
+}

@@ -320,3 +320,7 @@ pub spec fn Independence.have_same_histories(self, u: [List<Action>], v: [List<A
       any other in u { @equivalent(other, log) }
     }
 }
+
+pub spec fn Independence.each_equivalent(self, u: [List<Action>], v: [List<Action>]) -> Bool {
+  u.size == v.size and every at, log in u { @equivalent(log, v[at]) }
+}
