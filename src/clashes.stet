@@ -17,6 +17,10 @@ pub fn Independence.clashes<Action: Key + Copy + Owned + Ordered, Kind: Key + Co
   self,
   histories: [Trace<Action, Kind>],
 ) -> List<Clash<Action>> {
+  claim as_entries(result)
+    == @entries(@merge(histories).held_back.map(part => part.rounds()), histories.size)
+  claim @declares_all(histories)
+
   @clashes_among(@merge(histories).held_back.map(part => part.rounds()))
 }
 
@@ -27,16 +31,42 @@ pub fn Independence.clashes_by<Action: Key + Copy + Owned, Kind: Key + Copy + Ow
   histories: [Trace<Action, Kind>],
   key: fn(Action) -> SortKey,
 ) -> List<Clash<Action>> fails TiedKeys {
-  @clashes_among(@merge(histories).held_back.map(part => part.rounds_by(key)))
+  spec held_back = logs_of(@merge(histories).held_back)
+
+  claim @declares_all(histories)
+  claim fails == any part in held_back { @has_tie(part, key) }
+  claim if succeeds {
+    any sorted: List<List<List<Action>>> {
+      @are_sorted_parts(held_back, sorted, key)
+        and as_entries(result) == @entries(sorted, sorted.size)
+    }
+  }
+
+  parts = @merge(histories).held_back.map(part => part.rounds_by(key))
+  prove @are_sorted_parts(held_back, parts, key)
+  @clashes_among(parts)
 }
 
 // Each held-back part is given by its sorted rounds.
 fn Independence.clashes_among(self, parts: [List<List<Action>>]) -> List<Clash<Action>> {
+  claim as_entries(result) == @entries(parts, parts.size)
+
   outlines = parts.map(rounds => @outline(rounds))
   var clashes = List<Clash<Action>>()
   for position, rounds in parts {
-    for action in leaders(rounds) {
+    invariant as_entries(clashes) == @entries(parts, position)
+
+    spec of_earlier_parts = as_entries(clashes)
+    actions = leaders(rounds)
+    for at, action in actions {
+      invariant as_entries(clashes)
+        == of_earlier_parts + @entries_of_actions(parts, position, actions[..at])
+
+      spec of_earlier_actions = as_entries(clashes)
       for other_position, other in outlines {
+        invariant as_entries(clashes)
+          == of_earlier_actions + @entries_of_action(parts[..other_position], position, action)
+
         other_action = @first_obstacle(other, action) else continue
         clashes.push(Clash { position, action, other_position, other_action })
       }
@@ -48,6 +78,8 @@ fn Independence.clashes_among(self, parts: [List<List<Action>>]) -> List<Clash<A
 
 // The different actions in the first of some sorted rounds.
 fn leaders<Action: Key + Copy + Owned>(rounds: [List<Action>]) -> List<Action> {
+  claim result == first_round(rounds).deduped()
+
   var actions: List<Action> = rounds.first() else []
   actions.dedup()
   actions
@@ -57,26 +89,42 @@ fn leaders<Action: Key + Copy + Owned>(rounds: [List<Action>]) -> List<Action> {
 data Outline<Action: Key + Copy + Owned, Kind: Key + Copy + Owned> {
   leaders: Set<Action>,
   // These are in the part's canonical order.
-  first_of_each_kind: List<(Kind, Action)>,
+  firsts: List<FirstOfKind<Action, Kind>>,
+}
+
+data FirstOfKind<Action: Key + Copy + Owned, Kind: Key + Copy + Owned> {
+  kind: Kind,
+  action: Action,
 }
 
 fn Independence.outline(self, rounds: [List<Action>]) -> Outline<Action, Kind> {
-  var first_of_each_kind = List<(Kind, Action)>(), seen = Set<Kind>()
-  for action in rounds.flat_map(round => round) {
+  claim every x: Action { @outlined_obstacle(result, x) == @obstacle(rounds, x) }
+
+  actions = rounds.flat_map(round => round)
+  var firsts = List<FirstOfKind<Action, Kind>>(), seen = Set<Kind>()
+  for at, action in actions {
+    invariant every kind in seen {
+      any first in firsts { first.kind == kind }
+    }
+
+    invariant every x: Action {
+      @first_dependent(firsts, x) == actions[..at].first_where(other => not @independent(other, x))
+    }
+
     kind = @kind_of(action)
     if seen.has(kind) { continue }
     seen.add(kind)
-    first_of_each_kind.push((kind, action))
+    firsts.push(FirstOfKind { kind, action })
   }
 
-  Outline { leaders: Set.of(leaders(rounds)), first_of_each_kind }
+  Outline { leaders: Set.of(leaders(rounds)), firsts }
 }
 
 // A part's first action that this one can't swap with, unless the part starts with this one.
 fn Independence.first_obstacle(self, part: Outline<Action, Kind>, action: Action) -> Action? {
+  claim result == @outlined_obstacle(part, action)
+
   if part.leaders.has(action) { return none }
   kind = @kind_of(action)
-  (_, obstacle) =
-    try part.first_of_each_kind.first_where(first => not @are_independent(first.0, kind))
-  obstacle
+  part.firsts.first_where(first => not @are_independent(first.kind, kind))?.action
 }

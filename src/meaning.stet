@@ -245,6 +245,71 @@ pub spec fn Independence.is_merge(
   }
 }
 
+pub spec fn Independence.are_sorted_parts<Action: Key + Copy + Owned, Kind: Key + Copy + Owned, SortKey: Ordered>(
+  self,
+  logs: [List<Action>],
+  parts: [List<List<Action>>],
+  key: fn(Action) -> SortKey,
+) -> Bool {
+  parts.size == logs.size and every at, log in logs { @are_sorted_rounds(log, parts[at], key) }
+}
+
+pub spec fn first_round<Action: Key + Copy + Owned>(rounds: [List<Action>]) -> [Action] {
+  if rounds.size == 0 { [] } else { rounds[0] }
+}
+
+// A part's first action that this one can't swap with, unless the part starts with this one.
+// `first_round_leads` says that a part starts with just the actions of its first round.
+pub spec fn Independence.obstacle(self, rounds: [List<Action>], action: Action) -> Action? {
+  if first_round(rounds).has(action) { return none }
+  canonical = flattened(rounds)
+  canonical[try canonical.find_where(other => not @independent(other, action))]
+}
+
+// A Clash whose positions have no limit.
+pub spec data Entry<Action: Key + Copy + Owned> {
+  position: Int,
+  action: Action,
+  other_position: Int,
+  other_action: Action,
+}
+
+pub spec fn as_entries<Action: Key + Copy + Owned>(clashes: [Clash<Action>]) -> [Entry<Action>] {
+  clashes.map(clash => {
+    Clash { position, action, other_position, other_action } = clash
+    Entry { position, action, other_position, other_action }
+  })
+}
+
+// The clashes of the first `count` held-back parts, in order. Each is given by its sorted rounds.
+pub spec fn Independence.entries(self, parts: [List<List<Action>>], count: Int) -> [Entry<Action>] {
+  rounds = parts.get(count - 1) else return []
+  @entries(parts, count - 1) + @entries_of_actions(parts, count - 1, first_round(rounds).deduped())
+}
+
+spec fn Independence.entries_of_actions(
+  self,
+  parts: [List<List<Action>>],
+  position: Int,
+  actions: [Action],
+) -> [Entry<Action>] {
+  last = actions.last() else return []
+  @entries_of_actions(parts, position, actions[..actions.size - 1])
+    + @entries_of_action(parts, position, last)
+}
+
+spec fn Independence.entries_of_action(
+  self,
+  parts: [List<List<Action>>],
+  position: Int,
+  action: Action,
+) -> [Entry<Action>] {
+  last = parts.last() else return []
+  earlier = @entries_of_action(parts[..parts.size - 1], position, action)
+  other_action = @obstacle(last, action) else return earlier
+  earlier + [Entry { position, action, other_position: parts.size - 1, other_action }]
+}
+
 // How settling went: the beginning that was accepted of each log, and what was settled before each
 // log's turn and after the last.
 pub spec data Turns<Action: Key + Copy + Owned> {
