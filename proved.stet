@@ -1,6 +1,6 @@
 // These laws are about several calls, which they make as an importer would. Each holds for any
 // declaration of independence. The file is only here for its proofs, and can't be imported.
-import ./traces { Independence, Merge, Sequence, Settlement, Trace, logs_of }
+import ./traces { Independence, Merge, Sequence, Settlement, Trace, itself, logs_of }
 
 type Declaration = Independence<Int, Int>
 
@@ -56,6 +56,17 @@ pub fn make_every_call(independence: Declaration, u: [Int], v: [Int], take key: 
   _ = (left.common_prefix(right), left.common_extension(right))
   left.push(0)
   _ = (right.rounds(), right.actions(), right.rounds_by(key), right.actions_by(key))
+}
+
+pub fn make_every_list_call(
+  independence: Declaration,
+  histories: [Trace<Int, Int>],
+  take key: fn(Int) -> Int,
+) {
+  claim terminates
+
+  _ = (independence.merge(histories), independence.settle(histories))
+  _ = (independence.clashes(histories), independence.clashes_by(histories, key))
 }
 
 // Removing a prefix and putting it back restores an equal trace.
@@ -393,4 +404,104 @@ pub fn settle_ignores_order(independence: Declaration, u: [List<Int>], v: [List<
   }
 
   first == second
+}
+
+// Nothing is held back without a reason: each action that a held-back part starts with has a clash.
+pub fn every_leader_has_a_clash(
+  independence: Declaration,
+  logs: [List<Int>],
+  at: Size,
+  action: Int,
+) -> Bool {
+  require at < logs.size
+  claim result
+
+  histories = traces_of(independence, logs)
+  Merge { merged, held_back } = independence.merge(histories)
+  if not held_back[at].starts_with(independence.trace([action])) { return true }
+
+  clashes = independence.clashes(histories)
+  parts = held_back.map(part => part.rounds())
+  proof independence.leader_has_entry(
+    logs,
+    merged.some_order(),
+    logs_of(held_back),
+    parts,
+    at,
+    action,
+  )
+  clashes.any(clash => clash.position == at and clash.action == action)
+}
+
+pub fn clashes_ignore_order(independence: Declaration, u: [List<Int>], v: [List<Int>]) -> Bool {
+  claim if independence.each_equivalent(u, v) { result }
+
+  (left, right) = (traces_of(independence, u), traces_of(independence, v))
+  (first, second) = (independence.merge(left), independence.merge(right))
+  u_rounds = first.held_back.map(part => part.rounds())
+  v_rounds = second.held_back.map(part => part.rounds())
+  proof if independence.each_equivalent(u, v) {
+    (u_parts, v_parts) = (logs_of(first.held_back), logs_of(second.held_back))
+    independence.same_parts_in_place(
+      u,
+      first.merged.some_order(),
+      u_parts,
+      v,
+      second.merged.some_order(),
+      v_parts,
+    )
+    prove every at, rounds in u_rounds { rounds == v_rounds[at] } by {
+      independence.same_rounds(u_parts[at], v_parts[at], rounds, v_rounds[at])
+      prove every n, round in rounds { round == v_rounds[at][n] } by {
+        permutation_sorted(round, v_rounds[at][n], (a, b) => a < b)
+      }
+    }
+
+    prove u_rounds == v_rounds
+  }
+
+  independence.clashes(left) == independence.clashes(right)
+}
+
+// With a key, both calls fail, or they give the same entries.
+pub fn clashes_by_ignore_order(
+  independence: Declaration,
+  u: [List<Int>],
+  v: [List<Int>],
+  take key: fn(Int) -> F64,
+) -> Bool {
+  claim if independence.each_equivalent(u, v) { result }
+
+  (left, right) = (traces_of(independence, u), traces_of(independence, v))
+  (first, second) = (independence.merge(left), independence.merge(right))
+  proof if independence.each_equivalent(u, v) {
+    (u_parts, v_parts) = (logs_of(first.held_back), logs_of(second.held_back))
+    independence.same_parts_in_place(
+      u,
+      first.merged.some_order(),
+      u_parts,
+      v,
+      second.merged.some_order(),
+      v_parts,
+    )
+    prove every at, part in u_parts {
+      independence.has_tie(part, key) == independence.has_tie(v_parts[at], key)
+    } by {
+      independence.same_ties(part, v_parts[at], key)
+    }
+
+    prove every of_u: List<List<List<Int>>> {
+      every of_v: List<List<List<Int>>> {
+        if independence.are_sorted_parts(u_parts, of_u, key)
+            and independence.are_sorted_parts(v_parts, of_v, key) {
+          of_u == of_v
+        }
+      }
+    } by {
+      independence.same_sorted_parts(u_parts, v_parts, of_u, of_v, key)
+    }
+  }
+
+  (independence.clashes_by(left, key) catch _ { none })
+    == (independence.clashes_by(right, key) catch _ { none })
 }

@@ -11,3 +11,207 @@ spec fn Independence.first_dependent(
 spec fn Independence.outlined_obstacle(self, part: Outline<Action, Kind>, x: Action) -> Action? {
   if part.leaders.has(x) { none } else { @first_dependent(part.firsts, x) }
 }
+
+proof fn Independence.first_round_passes(self, earlier: [Action], x: Action) {
+  claim (@round_after(earlier, @kind(x)) == 0) == @can_pass(earlier, x)
+
+  if earlier.size > 0 { @first_round_passes(earlier[..earlier.size - 1], x) }
+}
+
+proof fn Independence.leaders_are_first(self, log: [Action], x: Action) {
+  claim @in_round(log, 0).has(x) == @can_lead(log, x)
+
+  if log.last() is some(last) {
+    earlier = log[..log.size - 1]
+    @leaders_are_first(earlier, x)
+    @first_round_passes(earlier, last)
+    @leads_joined(earlier, [last], x)
+  }
+}
+
+// A log starts with just the actions of its first round.
+pub proof fn Independence.first_round_leads(
+  self,
+  log: [Action],
+  rounds: [List<Action>],
+  x: Action,
+) {
+  require @are_rounds(log, rounds)
+  claim first_round(rounds).has(x) == @is_prefix([x], log)
+
+  @leaders_are_first(log, x)
+  @reflexive(log)
+  @grow_prefix(log, [], log, x)
+  if rounds.size == 0 { @later_round_is_empty(log, log.size, 0) }
+}
+
+proof fn Independence.admits_if_compatible(self, log: [Action], x: Action) {
+  claim @admits(log, x) == @compatible([x], log)
+
+  rest = without_first(log, x)
+  @compatible_by_leader(x, [], log)
+  @empty_prefix(rest)
+  @prefix_of_joined(rest, [])
+  @compatible_by(rest, [], rest)
+}
+
+// An action clashes with a part exactly when it conflicts with it.
+pub proof fn Independence.obstacle_is_conflict(
+  self,
+  log: [Action],
+  rounds: [List<Action>],
+  x: Action,
+) {
+  require @are_rounds(log, rounds)
+  claim (@obstacle(rounds, x) is none) == @compatible([x], log)
+
+  canonical = flattened(rounds)
+  @first_round_leads(log, rounds, x)
+  @rounds_replay(log, rounds)
+  @grow_prefix(log, [], canonical, x)
+  @same_conflicts(log, canonical, [x])
+  @admits_if_compatible(canonical, x)
+}
+
+// An action that leads a held-back part can follow the merged history, as it can what was kept.
+proof fn Independence.leader_follows_merged(
+  self,
+  beginning: [Action],
+  rest: [Action],
+  merged: [Action],
+  x: Action,
+) {
+  require @is_prefix(beginning, merged), @can_lead(rest, x)
+  require @all_independent(without_each(merged, beginning), rest)
+  claim @is_prefix(beginning + [x], merged + [x])
+
+  more = without_each(merged, beginning)
+  @split_at_prefix(beginning, merged)
+  @share_left(merged, beginning, more, x)
+  @prefix_by(merged + [x], beginning + [x], more)
+}
+
+// If it conflicted with no held-back part, it would conflict with no log, and would have been kept.
+proof fn Independence.leader_conflicts_with_part(
+  self,
+  logs: [List<Action>],
+  beginnings: [List<Action>],
+  merged: [Action],
+  held_back: [List<Action>],
+  at: Int,
+  x: Action,
+) {
+  require @merges_by_keeping(logs, beginnings, merged, held_back), @is_undisputed(merged, logs)
+  require 0 <= at < logs.size, @can_lead(held_back[at], x)
+  claim not @is_undisputed([x], held_back)
+
+  @least_begins(merged, beginnings, [])
+  @rest_follows(logs[at], logs, beginnings[at], held_back[at], merged)
+  @leader_follows_merged(beginnings[at], held_back[at], merged, x)
+  @leader_is_disputed(logs[at], logs, beginnings[at], held_back[at], x)
+  prove every n, log in logs {
+    if @compatible([x], held_back[n]) { @compatible(beginnings[at] + [x], log) }
+  } by {
+    @rest_follows(log, logs, beginnings[n], held_back[n], merged)
+    @extension_begins(merged + held_back[n], merged, log, [])
+    @compatible_after(merged, [x], held_back[n])
+    @prefix_is_compatible(beginnings[at] + [x], merged + [x], merged + held_back[n])
+    @prefix_is_compatible(log, merged + held_back[n], beginnings[at] + [x])
+  }
+}
+
+proof fn Independence.action_is_listed(
+  self,
+  parts: [List<List<Action>>],
+  position: Int,
+  x: Action,
+) {
+  claim if (any rounds in parts { @obstacle(rounds, x) is not none }) {
+    has_entry(@entries_of_action(parts, position, x), position, x)
+  }
+
+  if parts.size > 0 { @action_is_listed(parts[..parts.size - 1], position, x) }
+}
+
+proof fn Independence.actions_are_listed(
+  self,
+  parts: [List<List<Action>>],
+  position: Int,
+  actions: [Action],
+  x: Action,
+) {
+  require actions.has(x), has_entry(@entries_of_action(parts, position, x), position, x)
+  claim has_entry(@entries_of_actions(parts, position, actions), position, x)
+
+  if actions[actions.size - 1] != x {
+    @actions_are_listed(parts, position, actions[..actions.size - 1], x)
+  }
+}
+
+proof fn Independence.parts_are_listed(
+  self,
+  parts: [List<List<Action>>],
+  count: Int,
+  position: Int,
+  x: Action,
+) {
+  require 0 <= position < count <= parts.size, first_round(parts[position]).has(x)
+  require has_entry(@entries_of_action(parts, position, x), position, x)
+  claim has_entry(@entries(parts, count), position, x)
+
+  if position < count - 1 {
+    @parts_are_listed(parts, count - 1, position, x)
+  } else {
+    @actions_are_listed(parts, position, first_round(parts[position]).deduped(), x)
+  }
+}
+
+// Every action in the first round of a held-back part has a clash, however the rounds are sorted.
+pub proof fn Independence.leader_has_entry(
+  self,
+  logs: [List<Action>],
+  merged: [Action],
+  held_back: [List<Action>],
+  parts: [List<List<Action>>],
+  at: Int,
+  x: Action,
+) {
+  require @is_merge(logs, merged, held_back), @is_undisputed(merged, logs)
+  require parts.size == held_back.size, every n, log in held_back { @are_rounds(log, parts[n]) }
+  require 0 <= at < parts.size, @is_prefix([x], held_back[at])
+  claim has_entry(@entries(parts, parts.size), at, x)
+
+  @reflexive(held_back[at])
+  @grow_prefix(held_back[at], [], held_back[at], x)
+  prove every chosen: Kept<Action> {
+    if @merges_by_keeping(logs, chosen.beginnings, merged, held_back) {
+      not @is_undisputed([x], held_back)
+    }
+  } by {
+    @leader_conflicts_with_part(logs, chosen.beginnings, merged, held_back, at, x)
+  }
+
+  prove every n, log in held_back { (@obstacle(parts[n], x) is none) == @compatible([x], log) } by {
+    @obstacle_is_conflict(log, parts[n], x)
+  }
+
+  @first_round_leads(held_back[at], parts[at], x)
+  @action_is_listed(parts, at, x)
+  @parts_are_listed(parts, parts.size, at, x)
+}
+
+pub proof fn Independence.same_sorted_parts<Action: Key + Copy + Owned, Kind: Key + Copy + Owned, SortKey: Ordered>(
+  self,
+  u: [List<Action>],
+  v: [List<Action>],
+  of_u: [List<List<Action>>],
+  of_v: [List<List<Action>>],
+  key: fn(Action) -> SortKey,
+) {
+  require @each_equivalent(u, v), @are_sorted_parts(u, of_u, key), @are_sorted_parts(v, of_v, key)
+  claim of_u == of_v
+
+  prove every at, rounds in of_u { rounds == of_v[at] } by {
+    @same_sorted_rounds(u[at], v[at], rounds, of_v[at], key)
+  }
+}

@@ -12,6 +12,7 @@ proof fn Independence.rest_follows(
   require @keeps(log, logs, beginning, rest), @is_prefix(beginning, merged)
   require @is_undisputed(merged, logs), @compatible(merged, log)
   claim @is_common_extension(merged + rest, merged, log)
+  claim @all_independent(without_each(merged, beginning), rest)
 
   more = without_each(merged, beginning)
   @split_at_prefix(beginning, merged)
@@ -248,4 +249,23 @@ pub proof fn Independence.same_held_back(
 pub proof fn Independence.same_histories_in_place(self, u: [List<Action>], v: [List<Action>]) {
   require @each_equivalent(u, v)
   claim @have_same_histories(u, v)
+}
+
+pub proof fn Independence.same_parts_in_place(
+  self,
+  u: [List<Action>],
+  u_merged: [Action],
+  u_parts: [List<Action>],
+  v: [List<Action>],
+  v_merged: [Action],
+  v_parts: [List<Action>],
+) {
+  require @is_merge(u, u_merged, u_parts), @is_merge(v, v_merged, v_parts), @each_equivalent(u, v)
+  claim @each_equivalent(u_parts, v_parts)
+
+  @same_histories_in_place(u, v)
+  prove u_parts.size == u.size, v_parts.size == u.size
+  prove every at, part in u_parts { @equivalent(part, v_parts[at]) } by {
+    @same_held_back(u, u_merged, u_parts, v, v_merged, v_parts, at, at)
+  }
 }

@@ -281,6 +281,14 @@ pub spec fn as_entries<Action: Key + Copy + Owned>(clashes: [Clash<Action>]) -> 
   })
 }
 
+pub spec fn has_entry<Action: Key + Copy + Owned>(
+  entries: [Entry<Action>],
+  position: Int,
+  action: Action,
+) -> Bool {
+  any entry in entries { entry.position == position and entry.action == action }
+}
+
 // The clashes of the first `count` held-back parts, in order. Each is given by its sorted rounds.
 pub spec fn Independence.entries(self, parts: [List<List<Action>>], count: Int) -> [Entry<Action>] {
   rounds = parts.get(count - 1) else return []
