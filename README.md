@@ -74,7 +74,7 @@ An action can be any value that could be a Map's key. `kind_of` gives its kind, 
 
 Parts are traces, in the list's order, and positions count from 0. An empty list gives the empty history, no parts and no clashes.
 
-Make the traces that you combine from one `Independence`. Traces of different ones are never equal, and combining them panics. Declarations are compared by their functions and what those store, and 0.0 and -0.0 count as the same there, even if your rule tells them apart. The exception is two declarations whose functions both store a NaN, which `==` can't compare. Those count as the same if they treat the actions of both traces alike.
+Make the traces that you combine from one `Independence`, and make a call on a list through that one. Traces of different ones are never equal, and combining them panics. Declarations are compared by their functions and what those store, and 0.0 and -0.0 count as the same there, even if your rule tells them apart. The exception is two declarations whose functions both store a NaN, which `==` can't compare. Those count as the same if they treat the actions of both traces alike.
 
 For n actions of k different kinds, a call takes O(n k) time and O(n) memory, apart from sorting the rounds. So keep amounts and timestamps out of a kind. A million actions of ten kinds take about a tenth of a second, but 100,000 actions that are each a kind of their own can take ten seconds. A call on a list takes that time for each two of its histories, however much is held back. Three that share a million different Text actions merge in about a second.
 
@@ -89,8 +89,12 @@ Of traces that were made from one `Independence`:
 - A prefix can be removed exactly when some reordering begins with it, and putting it back restores an equal trace. Joining two traces and removing the first leaves the second.
 - The common prefix begins both traces, and whatever else begins both begins it too.
 - The common extension starts with both traces. It's found whenever any history does, and begins every such history.
+- Merging and settling keep just the greatest beginning of each history that's allowed, and that followed by its held-back or rejected part is the history again. The merged or settled history is the shortest that starts with what's kept.
+- The merged history conflicts with no history in the list. Followed by a held-back part, it's the common extension of itself and that part's history.
+- Reordering the list, or repeating a history, changes neither the merged history nor any held-back part. The settled history starts with the first history, and with the merged one.
+- The clashes are just the entries described above, listed by position, then in the order of that part's first round, then by the other position. `clashes` has one for every action in the first round of a held-back part. `clashes_by` fails exactly when two different actions in one round of a held-back part have keys that tie.
 - `size()` counts every action, and `is_empty()` says whether there are none.
-- Reordering either trace by such swaps gives an equal answer, or the same failure, from every call.
+- Reordering any trace by such swaps gives an equal answer, or the same failure, from every call.
 - No index or sum in the package goes out of range, and no call loops forever unless your own function does.
 
 What can swap is just what the pairs or the rule say, and no call combines traces of different declarations, apart from that exception for NaNs. That last rule is checked on every call, which panics if it's broken.
@@ -99,6 +103,6 @@ The proofs cover any length, any declaration, and any key that depends only on t
 
 ## What's only tested
 - Which declarations are equal, and that traces of one declaration, or of equal ones, combine without a panic (tests/declarations.tests).
-- Speed. test/large.stet gives calls on a million actions a CPU limit, with repeated actions, a kind that's independent of itself, and conflicts. test/large_declarations.stet limits the time and memory of many short traces of one large declaration. Neither measures a long trace's memory, or how time grows with the number of kinds in a trace.
+- Speed. test/large.stet gives calls on a million actions a CPU limit, with repeated actions, a kind that's independent of itself, and conflicts that hold back up to a million actions of each history. test/large_declarations.stet limits the time and memory of many short traces of one large declaration. Neither measures a long trace's memory, or how time grows with the number of kinds in a trace or of histories in a list.
 
-The tests also compare the package with two models, for declarations by pairs and by a rule. One lists every reordering of up to seven actions, and the other handles 200 actions of 40 kinds.
+The tests also compare the package with two models, for declarations by pairs and by a rule. One lists every reordering of up to seven actions, and the other handles 200 actions of 40 kinds. The second also merges and settles up to five shorter histories, and finds their clashes.
