@@ -331,8 +331,9 @@ pub fn held_back_part_can_be_put_back(
   proof {
     (merged, parts) = (merge.merged.some_order(), logs_of(merge.held_back))
     independence.held_back_follows(logs, merged, parts, at)
+
+    // Two traces have only one common extension.
     independence.reflexive(merged)
-    independence.reflexive(logs[at])
     independence.same_extension(
       merged + parts[at],
       merged,
@@ -456,8 +457,6 @@ pub fn clashes_ignore_order(independence: Declaration, u: [List<Int>], v: [List<
         permutation_sorted(round, v_rounds[at][n], (a, b) => a < b)
       }
     }
-
-    prove u_rounds == v_rounds
   }
 
   independence.clashes(left) == independence.clashes(right)

@@ -40,9 +40,7 @@ pub proof fn Independence.first_round_leads(
   claim first_round(rounds).has(x) == @is_prefix([x], log)
 
   @leaders_are_first(log, x)
-  @reflexive(log)
   @grow_prefix(log, [], log, x)
-  if rounds.size == 0 { @later_round_is_empty(log, log.size, 0) }
 }
 
 proof fn Independence.admits_if_compatible(self, log: [Action], x: Action) {
@@ -51,8 +49,6 @@ proof fn Independence.admits_if_compatible(self, log: [Action], x: Action) {
   rest = without_first(log, x)
   @compatible_by_leader(x, [], log)
   @empty_prefix(rest)
-  @prefix_of_joined(rest, [])
-  @compatible_by(rest, [], rest)
 }
 
 // An action clashes with a part exactly when it conflicts with it.
@@ -105,7 +101,6 @@ proof fn Independence.leader_conflicts_with_part(
   require 0 <= at < logs.size, @can_lead(held_back[at], x)
   claim not @is_undisputed([x], held_back)
 
-  @least_begins(merged, beginnings, [])
   @rest_follows(logs[at], logs, beginnings[at], held_back[at], merged)
   @leader_follows_merged(beginnings[at], held_back[at], merged, x)
   @leader_is_disputed(logs[at], logs, beginnings[at], held_back[at], x)
@@ -113,10 +108,8 @@ proof fn Independence.leader_conflicts_with_part(
     if @compatible([x], held_back[n]) { @compatible(beginnings[at] + [x], log) }
   } by {
     @rest_follows(log, logs, beginnings[n], held_back[n], merged)
-    @extension_begins(merged + held_back[n], merged, log, [])
     @compatible_after(merged, [x], held_back[n])
     @prefix_is_compatible(beginnings[at] + [x], merged + [x], merged + held_back[n])
-    @prefix_is_compatible(log, merged + held_back[n], beginnings[at] + [x])
   }
 }
 
@@ -181,7 +174,6 @@ pub proof fn Independence.leader_has_entry(
   require 0 <= at < parts.size, @is_prefix([x], held_back[at])
   claim has_entry(@entries(parts, parts.size), at, x)
 
-  @reflexive(held_back[at])
   @grow_prefix(held_back[at], [], held_back[at], x)
   prove every chosen: Kept<Action> {
     if @merges_by_keeping(logs, chosen.beginnings, merged, held_back) {

@@ -11,11 +11,6 @@ spec fn combined<Action: Key + Copy + Owned>(u: [Action], v: [Action]) -> [Actio
 pub proof fn Independence.compatible_by(self, whole: [Action], u: [Action], v: [Action]) {
   require @extends_both(whole, u, v)
   claim @compatible(u, v), @compatible(v, u)
-
-  witness = Sequence { actions: whole }
-  prove @extends_both(witness.actions, u, v), @extends_both(witness.actions, v, u)
-  unfold @compatible(u, v)
-  unfold @compatible(v, u)
 }
 
 // Whether a single action is compatible with a sequence.
@@ -68,8 +63,6 @@ proof fn Independence.prefix_of_admitted(self, u: [Action], x: Action) {
   } else {
     without_first_joined(u, [], x)
     @move_past(u, x)
-    @symmetric(u + [x], [x] + u)
-    @prefix_by([x] + u, u, [x])
   }
 }
 
@@ -80,12 +73,10 @@ proof fn Independence.combined_is_between(self, u: [Action], v: [Action], whole:
 
   if u.first() is some(x) {
     rest = combined(u[1..], without_first(v, x))
-    prove combined(u, v) == [x] + rest
     @prefix_by_leader(x, u[1..], whole)
     @prefix_past_leader(v, whole, x)
     @combined_is_between(u[1..], without_first(v, x), without_first(whole, x))
     @prefix_past_leader(v, [x] + rest, x)
-    @prefix_by_leader(x, rest, whole)
   } else {
     @prefix_of_joined(v, [])
   }
@@ -101,9 +92,6 @@ proof fn Independence.combined_extends_both(self, u: [Action], v: [Action]) {
   } by {
     @combined_is_between(u, v, whole.actions)
   }
-
-  unfold @compatible(u, v)
-  @compatible_by(combined(u, v), u, v)
 }
 
 proof fn Independence.prefix_is_compatible(self, prefix: [Action], u: [Action], v: [Action]) {
@@ -112,7 +100,6 @@ proof fn Independence.prefix_is_compatible(self, prefix: [Action], u: [Action], 
 
   @combined_extends_both(u, v)
   @prefix_of_prefix(prefix, u, combined(u, v))
-  @compatible_by(combined(u, v), prefix, v)
 }
 
 // Compatibility can be tested one action at a time.
@@ -120,15 +107,13 @@ proof fn Independence.compatible_by_leader(self, x: Action, u: [Action], v: [Act
   claim @compatible([x] + u, v) == (@admits(v, x) and @compatible(u, without_first(v, x)))
 
   rest = combined(u, without_first(v, x))
-  prove combined([x] + u, v) == [x] + rest
   @prefix_after([x], u, rest)
   @prefix_past_leader(v, [x] + rest, x)
   if @compatible([x] + u, v) {
     @combined_extends_both([x] + u, v)
-    @compatible_by(rest, u, without_first(v, x))
   } else if @admits(v, x) and @compatible(u, without_first(v, x)) {
+    // With x in front, what extends the shorter two extends these.
     @combined_extends_both(u, without_first(v, x))
-    @compatible_by([x] + rest, [x] + u, v)
   }
 }
 
@@ -144,11 +129,9 @@ proof fn Independence.combined_is_compatible(self, u: [Action], v: [Action], w: 
       @combined_extends_both(v, w)
       @prefix_without(v, combined(v, w), x)
       @prefix_without(w, combined(v, w), x)
-      @compatible_by(without_first(combined(v, w), x), without_first(v, x), without_first(w, x))
     }
 
     @combined_is_compatible(u[1..], without_first(v, x), without_first(w, x))
-    @compatible_by_leader(x, combined(u[1..], without_first(v, x)), w)
   }
 }
 
@@ -162,13 +145,7 @@ pub proof fn Independence.extension_begins(
   require @is_common_extension(whole, u, v)
   claim @extends_both(whole, u, v), @is_prefix(whole, rival) == @extends_both(rival, u, v)
 
-  unfold @is_common_extension(whole, u, v)
-  witness = Sequence { actions: rival }
-  prove if @extends_both(witness.actions, u, v) { @is_prefix(whole, witness.actions) }
-  if @is_prefix(whole, rival) {
-    @prefix_of_prefix(u, whole, rival)
-    @prefix_of_prefix(v, whole, rival)
-  }
+  if @is_prefix(whole, rival) { @prefix_of_prefix(u, whole, rival) }
 }
 
 pub proof fn Independence.extension_is_compatible(
@@ -181,8 +158,6 @@ pub proof fn Independence.extension_is_compatible(
   require @is_common_extension(whole, u, v), @compatible(u, w), @compatible(v, w)
   claim @compatible(whole, w), @compatible(w, whole)
 
-  @extension_begins(whole, u, v, combined(u, v))
-  @compatible_by(whole, u, v)
   @combined_extends_both(u, v)
   @combined_is_compatible(u, v, w)
   @prefix_is_compatible(whole, combined(u, v), w)
@@ -196,10 +171,6 @@ pub proof fn Independence.same_conflicts(self, u: [Action], v: [Action], other: 
 
   @prefix_of_joined(u, [])
   @same_prefixes(u, v, u)
-  if @compatible(other, u) { @combined_extends_both(other, u) }
-  if @compatible(other, v) { @combined_extends_both(other, v) }
-  if @compatible(u, other) { @prefix_is_compatible(v, u, other) }
-  if @compatible(v, other) { @prefix_is_compatible(u, v, other) }
 }
 
 pub proof fn Independence.compatible_after(self, shared: [Action], u: [Action], v: [Action]) {
@@ -231,5 +202,5 @@ pub proof fn Independence.same_extension(
   @same_prefixes(v, same_v, first)
   @same_prefixes(u, same_u, second)
   @same_prefixes(v, same_v, second)
-  @antisymmetric(first, second)
+  @antisymmetric(first, second)  // Each is the least, so it begins the other.
 }

@@ -54,7 +54,6 @@ proof fn Independence.diverging_prefixes(self, u: [Action], v: [Action], whole: 
     @split_at_prefix(v, whole)
     @same_leaders(whole, v + rest, x)
     @leads_joined(v, rest, x)
-    prove @can_lead(u, x)
 
     // Otherwise x would lead v as well as u.
     prove @can_pass(v, x), not v.has(x)
@@ -131,7 +130,4 @@ proof fn Independence.rests_decide_extension(
 
   @extension_exists(left, right, shared, left_rest, right_rest)
   @extension_is_least(left, right, shared, left_rest, right_rest)
-  unfold @compatible(left, right)
-  unfold @is_common_extension(left + right_rest, left, right)
-  if @all_independent(left_rest, right_rest) { @compatible_by(left + right_rest, left, right) }
 }

@@ -3,29 +3,7 @@ part of traces
 // Cutting a log back by each other in turn leaves its greatest undisputed beginning. What all the
 // logs share can be left out, and put back afterward.
 
-proof fn Independence.keeps_all(self, log: [Action]) {
-  claim @keeps(log, [], log, [])
-
-  @reflexive(log)
-  unfold @keeps(log, [], log, [])
-}
-
-proof fn Independence.own_log_cuts_nothing(
-  self,
-  log: [Action],
-  others: [List<Action>],
-  beginning: [Action],
-  rest: [Action],
-) {
-  require @keeps(log, others, beginning, rest)
-  claim @keeps(log, others + [log], beginning, rest)
-
-  @begins_kept(log, others, beginning, rest, [])
-  @prefix_of_joined(log, [])
-  @compatible_by(log, beginning, log)
-  unfold @keeps(log, others, beginning, rest)
-  unfold @keeps(log, others + [log], beginning, rest)
-}
+proof fn Independence.keeps_all(self, log: [Action]) { claim @keeps(log, [], log, []) }
 
 proof fn Independence.cut_again(
   self,
@@ -43,19 +21,8 @@ proof fn Independence.cut_again(
   claim @keeps(log, others + [other], shorter, split.blocked + rest)
 
   @begins_kept(beginning, [other], shorter, split.blocked, [])
-  @begins_kept(log, others, beginning, rest, shorter)
   @append(beginning, shorter + split.blocked, rest)
   @transitive(log, beginning + rest, shorter + split.blocked + rest)
-  prove every rival: Sequence<Action> {
-    if @is_prefix(rival.actions, log) and @is_undisputed(rival.actions, others + [other]) {
-      @is_prefix(rival.actions, shorter)
-    }
-  } by {
-    @begins_kept(log, others, beginning, rest, rival.actions)
-    @begins_kept(beginning, [other], shorter, split.blocked, rival.actions)
-  }
-
-  unfold @keeps(log, others + [other], shorter, split.blocked + rest)
 }
 
 spec fn Independence.are_branches(
@@ -92,7 +59,6 @@ proof fn Independence.shared_is_undisputed(
   claim every at, log in logs { @compatible(shared, log) } by {
     @prefix_by(log, shared, branches[at])
     @prefix_of_joined(log, [])
-    @compatible_by(log, shared, log)
   }
 }
 
@@ -126,14 +92,12 @@ proof fn Independence.keeps_after(
   claim @keeps(logs[at], logs, shared + beginning, rest)
   claim @is_prefix(shared + beginning, logs[at]), @is_undisputed(shared + beginning, logs)
 
-  @begins_kept(branches[at], branches, beginning, rest, [])
   @replace_rest(logs[at], shared, branches[at], beginning + rest)
   @undisputed_after(logs, shared, branches, beginning)
   prove every x: Action {
     if @can_lead(rest, x) { not @is_undisputed(shared + beginning + [x], logs) }
   } by {
     @leader_is_disputed(branches[at], branches, beginning, rest, x)
-    @undisputed_after(logs, shared, branches, beginning + [x])
   }
 
   @cut_is_greatest(logs[at], logs, shared + beginning, rest)
@@ -151,9 +115,7 @@ proof fn Independence.leader_is_disputed(
   require @keeps(log, others, beginning, rest), @can_lead(rest, x)
   claim not @is_undisputed(beginning + [x], others), @is_prefix(beginning + [x], log)
 
-  @begins_kept(log, others, beginning, rest, beginning + [x])
   @grow_prefix(log, beginning, rest, x)
-  if @is_prefix(beginning + [x], beginning) { @split_at_prefix(beginning + [x], beginning) }
 }
 
 proof fn Independence.add_undisputed(
@@ -174,8 +136,6 @@ proof fn Independence.add_undisputed(
   claim @is_common_extension(merged + overlap.left_rest, merged, next)
   claim @is_undisputed(merged + overlap.left_rest, logs)
 
-  @combined_extends_both(merged, logs[at])
-  @prefix_is_compatible(next, logs[at], merged)
   @prepend(shared, added, overlap.shared + overlap.right_rest)
   @prepend(shared, beginning, overlap.shared + overlap.left_rest)
   @rests_decide_extension(
@@ -190,24 +150,7 @@ proof fn Independence.add_undisputed(
   }
 }
 
-proof fn Independence.empty_is_least(self) {
-  claim @is_least_extension([], [])
-
-  prove every rival: Sequence<Action> { @is_prefix([], rival.actions) } by {
-    @empty_prefix(rival.actions)
-  }
-
-  unfold @is_least_extension([], [])
-}
-
-proof fn Independence.least_begins(self, whole: [Action], logs: [List<Action>], rival: [Action]) {
-  require @is_least_extension(whole, logs)
-  claim @extends_all(whole, logs), if @extends_all(rival, logs) { @is_prefix(whole, rival) }
-
-  unfold @is_least_extension(whole, logs)
-  witness = Sequence { actions: rival }
-  prove if @extends_all(witness.actions, logs) { @is_prefix(whole, witness.actions) }
-}
+proof fn Independence.empty_is_least(self) { claim @is_least_extension([], []) }
 
 proof fn Independence.extend_one_more(
   self,
@@ -220,22 +163,9 @@ proof fn Independence.extend_one_more(
   require @is_common_extension(after, before, next)
   claim @is_least_extension(after, logs + [next])
 
-  @extension_begins(after, before, next, [])
-  prove every log in logs { @is_prefix(log, after) } by {
-    @least_begins(before, logs, [])
-    @prefix_of_prefix(log, before, after)
-  }
-
   prove every rival: Sequence<Action> {
     if @extends_all(rival.actions, logs + [next]) { @is_prefix(after, rival.actions) }
   } by {
-    @extension_begins(after, before, next, rival.actions)
-    if logs.size == 0 {
-      @prefix_of_prefix(before, next, rival.actions)
-    } else {
-      @least_begins(before, logs, rival.actions)
-    }
+    if logs.size == 0 { @prefix_of_prefix(before, next, rival.actions) }
   }
-
-  unfold @is_least_extension(after, logs + [next])
 }

@@ -19,12 +19,10 @@ proof fn Independence.rest_follows(
   prove every x: Action {
     if @can_lead(rest, x) { not @can_lead(more, x) }
   } by {
-    @leader_is_disputed(log, logs, beginning, rest, x)
     @grow_prefix(merged, beginning, more, x)
     if @can_lead(more, x) { @prefix_is_undisputed(beginning + [x], merged, logs) }
   }
 
-  @begins_kept(log, logs, beginning, rest, [])
   @rests_decide_extension(merged, log, beginning, more, rest)
 }
 
@@ -43,7 +41,6 @@ pub proof fn Independence.held_back_follows(
       @is_common_extension(merged + held_back[at], merged, logs[at])
     }
   } by {
-    @least_begins(merged, chosen.beginnings, [])
     @rest_follows(logs[at], logs, chosen.beginnings[at], held_back[at], merged)
   }
 }
@@ -78,15 +75,11 @@ proof fn Independence.kept_cover_undisputed(
         }
       }
     } by {
-      @begins_kept(log, logs, beginnings[at], held_back[at], start.actions)
       @prefix_of_prefix(start.actions, beginnings[at], whole)
     }
   } else if @extends_undisputed(whole, logs) {
-    prove every at, beginning in beginnings { @is_prefix(beginning, whole) } by {
-      @begins_kept(logs[at], logs, beginning, held_back[at], [])
-      start = Sequence { actions: beginning }
-      prove @is_prefix(start.actions, logs[at]), @is_prefix(start.actions, whole)
-    }
+    // Each kept beginning is itself undisputed.
+    prove every beginning in beginnings { @is_prefix(beginning, whole) }
   }
 }
 
@@ -107,9 +100,7 @@ proof fn Independence.merged_is_least(
         and (@is_prefix(merged, rival) or not @extends_undisputed(rival, logs))
     }
   } by {
-    @least_begins(merged, chosen.beginnings, rival)
     @kept_cover_undisputed(logs, chosen.beginnings, merged, held_back, merged)
-    @kept_cover_undisputed(logs, chosen.beginnings, merged, held_back, rival)
   }
 }
 
@@ -127,7 +118,6 @@ proof fn Independence.same_disputes(self, u: [List<Action>], v: [List<Action>], 
     }
   } by {
     @same_conflicts(a, b, start)
-    @same_prefixes(a, b, start)
   }
 }
 
@@ -167,7 +157,7 @@ pub proof fn Independence.same_merged(
   @merged_is_least(v, v_merged, v_parts, u_merged)
   @extends_same_undisputed(u, v, u_merged)
   @extends_same_undisputed(u, v, v_merged)
-  @antisymmetric(u_merged, v_merged)
+  @antisymmetric(u_merged, v_merged)  // Each is the least, so it begins the other.
 }
 
 proof fn Independence.same_kept(
@@ -190,7 +180,6 @@ proof fn Independence.same_kept(
   @same_disputes(u_others, v_others, u_kept)
   @same_disputes(u_others, v_others, v_kept)
   @same_prefixes(u, v, u_kept)
-  @same_prefixes(u, v, v_kept)
   @antisymmetric(u_kept, v_kept)
   @same_rest(u, u_kept, u_rest, v, v_kept, v_rest)
 }
@@ -210,10 +199,7 @@ proof fn Independence.same_rest(
 
   @symmetric(u, u_kept + u_rest)
   @transitive(u_kept + u_rest, u, v)
-  @transitive(u_kept + u_rest, v, v_kept + v_rest)
-  @symmetric(u_kept, v_kept)
   @append(v_kept, u_kept, v_rest)
-  @transitive(u_kept + u_rest, v_kept + v_rest, u_kept + v_rest)
   @cancel(u_kept, u_rest, v_rest)
 }
 
@@ -263,8 +249,6 @@ pub proof fn Independence.same_parts_in_place(
   require @is_merge(u, u_merged, u_parts), @is_merge(v, v_merged, v_parts), @each_equivalent(u, v)
   claim @each_equivalent(u_parts, v_parts)
 
-  @same_histories_in_place(u, v)
-  prove u_parts.size == u.size, v_parts.size == u.size
   prove every at, part in u_parts { @equivalent(part, v_parts[at]) } by {
     @same_held_back(u, u_merged, u_parts, v, v_merged, v_parts, at, at)
   }

@@ -218,10 +218,7 @@ pub proof fn Independence.antisymmetric(self, u: [Action], v: [Action]) {
 pub proof fn Independence.prefix_of_joined(self, u: [Action], v: [Action]) {
   claim @is_prefix(u, u + v), @is_prefix(u, u)
 
-  @reflexive(u + v)
   @prefix_by(u + v, u, v)
-  @reflexive(u)
-  @prefix_by(u, u, [])
 }
 
 pub proof fn Independence.prefix_of_prefix(self, u: [Action], v: [Action], w: [Action]) {
@@ -231,6 +228,5 @@ pub proof fn Independence.prefix_of_prefix(self, u: [Action], v: [Action], w: [A
   middle = without_each(v, u)
   @split_at_prefix(u, v)
   @reorder_prefix(v, u + middle, w)
-  @split_at_prefix(u + middle, w)
   @prefix_by(w, u, middle + without_each(w, u + middle))
 }

@@ -26,12 +26,9 @@ proof fn Independence.undisputed_is_settled(
     @undisputed_is_settled(logs, turns, rejected, start, last)
     @combined_extends_both(before, start)
     @begins_kept(logs[last], [before], accepted, rejected[last], start)
-    @combined_extends_both(start, logs[last])
     @prefix_is_compatible(accepted, logs[last], start)
     @extension_is_compatible(after, before, accepted, start)
-    @extension_begins(after, before, accepted, [])
     if @is_prefix(start, before) { @prefix_of_prefix(start, before, after) }
-    if @is_prefix(start, accepted) { @prefix_of_prefix(start, accepted, after) }
   }
 }
 
@@ -46,16 +43,13 @@ proof fn Independence.first_is_settled(
   claim @is_prefix(logs[0], turns.settled[last + 1])
 
   (before, accepted, after) = (turns.settled[last], turns.accepted[last], turns.settled[last + 1])
-  @extension_begins(after, before, accepted, [])
   if last == 0 {
     @empty_prefix(logs[0])
     @prefix_of_joined(logs[0], [])
-    @compatible_by(logs[0], logs[0], before)
     @begins_kept(logs[0], [before], accepted, rejected[0], logs[0])
     @prefix_of_prefix(logs[0], accepted, after)
   } else {
     @first_is_settled(logs, turns, rejected, last - 1)
-    @prefix_of_prefix(logs[0], before, after)
   }
 }
 
@@ -104,13 +98,11 @@ proof fn Independence.same_turns(
   claim @equivalent(of_u.settled[count], of_v.settled[count])
   claim every at in 0..count { @equivalent(u_parts[at], v_parts[at]) }
 
-  @reflexive([])
   if count > 0 {
     at = count - 1
     (u_before, u_kept) = (of_u.settled[at], of_u.accepted[at])
     (v_before, v_kept) = (of_v.settled[at], of_v.accepted[at])
     @same_turns(u, of_u, u_parts, v, of_v, v_parts, at)
-    @same_histories_in_place([u_before], [v_before])
     @same_kept(u[at], [u_before], u_kept, u_parts[at], v[at], [v_before], v_kept, v_parts[at])
     @same_extension(of_u.settled[count], u_before, u_kept, of_v.settled[count], v_before, v_kept)
   }

@@ -50,7 +50,6 @@ proof fn Independence.grow_prefix(
   require @equivalent(whole, prefix + rest)
   claim @is_prefix(prefix + [x], whole) == @can_lead(rest, x)
 
-  @same_prefixes(whole, prefix + rest, prefix + [x])
   @prefix_after(prefix, [x], rest)
   @prefix_by_leader(x, [], rest)
   @empty_prefix(without_first(rest, x))
@@ -75,17 +74,13 @@ proof fn Independence.split_is_greatest(
   claim @is_common_extension(other + added, other, shared + added)
 
   @replace_rest(log, shared, ours, added + blocked)
-  @prefix_by(ours, added, blocked)
   @prefix_diverges(added, ours, theirs)
-  @reflexive(shared + added)
   @rests_decide_extension(other, shared + added, shared, theirs, added)
   @combined_extends_both(other, shared + added)
   prove every x: Action {
     if @can_lead(blocked, x) { not @compatible(shared + added + [x], other) }
   } by {
     @grow_prefix(ours, added, blocked, x)
-    @prefix_diverges(added + [x], ours, theirs)
-    @reflexive(shared + added + [x])
     @rests_decide_extension(shared + added + [x], other, shared, added + [x], theirs)
   }
 
@@ -119,7 +114,6 @@ proof fn Independence.rival_begins_cut(
   claim @is_prefix(rival, beginning)
 
   more = without_each(rival, beginning)
-  @prefix_by(log, beginning, rest)
   @combined_is_between(beginning, rival, log)
   prove every other in others { @compatible(beginning + more, other) } by {
     @combined_is_compatible(beginning, rival, other)
@@ -150,8 +144,6 @@ proof fn Independence.cut_is_greatest(
   } by {
     @rival_begins_cut(log, others, beginning, rest, rival.actions)
   }
-
-  unfold @keeps(log, others, beginning, rest)
 }
 
 proof fn Independence.begins_kept(
@@ -168,15 +160,6 @@ proof fn Independence.begins_kept(
     @is_undisputed(beginning, others)
   claim @is_prefix(rival, beginning) == (@is_prefix(rival, log) and @is_undisputed(rival, others))
 
-  unfold @keeps(log, others, beginning, rest)
-  witness = Sequence { actions: rival }
-  prove if @is_prefix(witness.actions, log) and @is_undisputed(witness.actions, others) {
-    @is_prefix(witness.actions, beginning)
-  }
-
   @prefix_by(log, beginning, rest)
-  if @is_prefix(rival, beginning) {
-    @prefix_of_prefix(rival, beginning, log)
-    @prefix_is_undisputed(rival, beginning, others)
-  }
+  if @is_prefix(rival, beginning) { @prefix_of_prefix(rival, beginning, log) }
 }

@@ -43,7 +43,6 @@ pub fn Independence.clashes_by<Action: Key + Copy + Owned, Kind: Key + Copy + Ow
   }
 
   parts = @merge(histories).held_back.map(part => part.rounds_by(key))
-  prove @are_sorted_parts(held_back, parts, key)
   @clashes_among(parts)
 }
 

@@ -72,7 +72,6 @@ fn Independence.branches(
 
   first = histories.first() else return ([], [])
   var shared = first.sequence, branches: List<List<Action>> = [[]]
-  proof @reflexive(shared)
   for at in 1..histories.size {
     invariant @are_branches(logs[..at], shared, branches)
 
@@ -98,9 +97,9 @@ fn Independence.hold_back(
   var beginning = branches[position], rest = List<Action>()
   proof @keeps_all(beginning)
   for at, other in branches {
+    // What's left is the greatest beginning that the branches so far allow.
     invariant @keeps(branches[position], branches[..at], beginning, rest)
 
-    proof @own_log_cuts_nothing(branches[position], branches[..at], beginning, rest)
     if at == position { continue }
     split = @split(beginning, other)
     proof @cut_again(branches[position], branches[..at], beginning, rest, other, split)

@@ -27,7 +27,6 @@ fn Independence.split(self, history: [Action], other: [Action]) -> Split<Action>
 
     kind = @kind_of(action)
     is_free = blocking_kinds.all(blocking => @are_independent(blocking, kind))
-    prove is_free == (@can_pass(right_rest, action) and @can_pass(blocked, action))
     if is_free {
       proof @share_left(left_rest[..at], added, blocked, action)
       added.push(action)
