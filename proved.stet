@@ -393,7 +393,12 @@ pub fn settling_keeps_first_and_merged(independence: Declaration, logs: [List<In
   settled.starts_with(merged) and (histories.is_empty() or settled.starts_with(histories[0]))
 }
 
-pub fn settle_ignores_order(independence: Declaration, u: [List<Int>], v: [List<Int>]) -> Bool {
+pub fn settle_ignores_order(
+  independence: Declaration,
+  u: [List<Int>],
+  v: [List<Int>],
+  at: Size,
+) -> Bool {
   claim if independence.each_equivalent(u, v) { result }
 
   first = independence.settle(traces_of(independence, u))
@@ -404,7 +409,7 @@ pub fn settle_ignores_order(independence: Declaration, u: [List<Int>], v: [List<
     independence.same_settlement(u, u_settled, u_parts, v, v_settled, v_parts)
   }
 
-  first == second
+  first.settled == second.settled and (at >= u.size or first.rejected[at] == second.rejected[at])
 }
 
 // Nothing is held back without a reason: each action that a held-back part starts with has a clash.
