@@ -1,7 +1,7 @@
 # Notes
 
 ## Open questions
-None.
+- In what order should `translate` put two actions that had no order, if their translations can't swap? The ticket doesn't say, and rule 7 forbids using the order that the trace was made from. For now the one in the earlier round goes first, and within a round the one whose translation sorts first. So translations with no `<` need a sort key, which the ticket doesn't mention. The alternative is to refuse all such traces.
 
 ## Rules that must always hold
 1. Two traces are equal exactly when swaps of independent neighbors turn one sequence into the other.
@@ -16,6 +16,9 @@ None.
 10. Reordering a list of histories, or repeating one, changes neither the merged history nor any history's held-back part.
 11. The settled history starts with the first history, and with the merged one.
 12. Every action in the first round of a held-back part has a clash.
+13. A translated trace has exactly one translation for each action of the original, and nothing else.
+14. Two actions that couldn't swap, and whose translations can't either, keep their order.
+15. Translating each action to itself, under the trace's own declaration, gives an equal trace.
 
 ## Other rules
 - Two declarations are the same if they have the same `kind_of`, and the same pairs in any order or the same rule with equal stored arguments. A rule never equals a list of pairs, even if they agree on every kind.
