@@ -8,7 +8,7 @@ pub module
 must only panic explicitly
 
 part src/independence, src/meaning, src/overlap, src/pairs, src/remainder, src/rounds
-part src/split, src/replicas, src/clashes
+part src/split, src/replicas, src/clashes, src/translate
 part proofs/swaps, proofs/leading, proofs/remainder, proofs/overlap
 part proofs/prefixes, proofs/extensions, proofs/rounds, proofs/canonical, proofs/ties
 part proofs/conflicts, proofs/split, proofs/merge, proofs/merge_laws, proofs/settle_laws

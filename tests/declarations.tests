@@ -75,7 +75,7 @@ fn combine(call: Call, a: Trace<Int, Int>, b: Trace<Int, Int>) {
   }
 }
 
-fn expect_mix_up(call: concurrent fn()) {
+pub fn expect_mix_up(call: concurrent fn()) {
   sim.allow_panics(1)
   expect tasks.isolated(call) fails tasks.StopReport { reason: :panic, .. }
   expect runtime.last_stop()?.message
