@@ -10,8 +10,8 @@ const size = workers * steps
 // A call takes well under a second, and a quadratic one would take many minutes.
 const cpu_limit = 15s
 
-// The calls on many histories are promised to take well under this.
-const replica_limit = 10s
+// Translating, and the calls on many histories, are promised to take well under this.
+const promised_limit = 10s
 
 data Event { worker: Int, step: Int }
 Event is Ordered
@@ -71,6 +71,7 @@ fn confirm_each_call(independence: Declaration, cycle: Int) {
   confirm("rounds", () => run.rounds().size == steps)
   confirm("actions", () => run.actions() == by_step)
   confirm("actions_by", () => (run.actions_by(sort_key) catch _ { return false }) == by_step)
+  confirm("translate", () => (run.translate(itself, independence) catch _ { return false }) == run)
 }
 
 fn pushed(independence: Declaration, events: [Event]) -> Trace<Event, Int> {
@@ -102,6 +103,10 @@ fn confirm_reads(independence: Declaration, cycle: Int) {
   confirm("rounds_by, with a tie at the end", () => {
     _ = backward.rounds_by(event => min(event.step, cycle - 2)) catch _ { return true }
     false
+  })
+
+  confirm("translate, with keys that all tie", () => {
+    (backward.translate(itself, independence, _ => 0) catch _ { return false }) == forward
   })
 }
 
@@ -180,19 +185,32 @@ fn confirm_replicas() {
     store.trace(shared + ["wy0"]),
   ]
 
-  confirm_within(replica_limit, "merge", () => {
+  confirm_within(promised_limit, "merge", () => {
     merge = store.merge(histories)
     merge.merged.size() == 1_000_000 and sizes(merge.held_back) == [100_000, 100_001, 1]
   })
 
-  confirm_within(replica_limit, "clashes", () => store.clashes(histories).size == 100_002)
-  confirm_within(replica_limit, "clashes_by", () => {
+  confirm_within(promised_limit, "clashes", () => store.clashes(histories).size == 100_002)
+  confirm_within(promised_limit, "clashes_by", () => {
     (store.clashes_by(histories, itself) catch _ { return false }).size == 100_002
   })
 
-  confirm_within(replica_limit, "settle", () => {
+  confirm_within(promised_limit, "settle", () => {
     settlement = store.settle(histories)
     settlement.settled.size() == 1_200_000 and sizes(settlement.rejected) == [0, 1, 1]
+  })
+}
+
+fn confirm_blanking() {
+  Console.print("\nA million writes whose numbers are set to 0")
+  store = Independence<Text, Text>.of_rule(without_number, accesses_swap)
+  keys = "abcdefghij".char_list()
+  log = store.trace(List.filled_by(size, at => "w{keys[at % keys.size]}{at + 1}"))
+  expected = List.filled(100_000, keys.map(key => "w{key}0"))
+
+  confirm_within(promised_limit, "translate", () => {
+    blanked = log.translate(access => "{without_number(access)}0", store) catch _ { return false }
+    blanked.rounds() == expected
   })
 }
 
@@ -210,4 +228,5 @@ fn main() {
 
   confirm_each_shape(Independence.of_pairs(worker_of, pairs))
   confirm_replicas()
+  confirm_blanking()
 }
