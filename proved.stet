@@ -56,6 +56,7 @@ pub fn make_every_call(independence: Declaration, u: [Int], v: [Int], take key: 
   _ = (left.common_prefix(right), left.common_extension(right))
   left.push(0)
   _ = (right.rounds(), right.actions(), right.rounds_by(key), right.actions_by(key))
+  _ = right.translate(key, independence, key)
 }
 
 pub fn make_every_list_call(
@@ -508,4 +509,16 @@ pub fn clashes_by_ignore_order(
 
   (independence.clashes_by(left, key) catch _ { none })
     == (independence.clashes_by(right, key) catch _ { none })
+}
+
+// The last laws are about translating. Without a key, it never fails.
+pub fn translation_needs_no_key(
+  from: Declaration,
+  log: [Int],
+  take translation: fn(Int) -> Int,
+  to: Declaration,
+) {
+  claim succeeds
+
+  _ = from.trace(log).translate(translation, to)
 }

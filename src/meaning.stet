@@ -397,3 +397,29 @@ pub spec fn Independence.have_same_histories(self, u: [List<Action>], v: [List<A
 pub spec fn Independence.each_equivalent(self, u: [List<Action>], v: [List<Action>]) -> Bool {
   u.size == v.size and every at, log in u { @equivalent(log, v[at]) }
 }
+
+// Whether these are the sequence's rounds, each translated and then sorted by the key.
+pub spec fn Independence.are_translated_rounds<Action: Key + Copy + Owned, Kind: Key + Copy + Owned, NewAction: Key + Copy + Owned, SortKey: Ordered>(
+  self,
+  sequence: [Action],
+  translation: fn(Action) -> NewAction,
+  rounds: [List<NewAction>],
+  key: fn(NewAction) -> SortKey,
+) -> Bool {
+  (every n, round in rounds {
+    round.size > 0
+      and is_permutation(round, @in_round(sequence, n).map(translation))
+      and is_sorted_by(round, key)
+  }) and every at in 0..sequence.size { @round_of(sequence, at) < rounds.size }
+}
+
+// Whether two different actions that can't swap have keys that tie.
+pub spec fn Independence.any_dependent_tie<Action: Key + Copy + Owned, Kind: Key + Copy + Owned, SortKey: Ordered>(
+  self,
+  actions: [Action],
+  key: fn(Action) -> SortKey,
+) -> Bool {
+  any a in actions {
+    any b in actions { are_tied(a, b, key) and not @independent(a, b) }
+  }
+}

@@ -12,28 +12,50 @@ pub fn Trace.translate<Action: Key + Copy + Owned, Kind: Key + Copy + Owned, New
   independence: Independence<NewAction, NewKind>,
   key: fn(NewAction) -> SortKey = itself,
 ) -> Trace<NewAction, NewKind> fails TiedKeys {
+  claim fails == any n: Size {
+    independence.any_dependent_tie(@independence.in_round(@sequence, n).map(translation), key)
+  }
+
+  claim if succeeds { identical(result.independence, independence) }
+  claim if succeeds {
+    any sorted: List<List<NewAction>> {
+      @independence.are_translated_rounds(@sequence, translation, sorted, key)
+        and result.sequence == flattened(sorted)
+    }
+  }
+
   rounds = @independence.schedule(@sequence).map(round => round.map(translation).sorted_by(key))
+  prove @independence.are_translated_rounds(@sequence, translation, rounds, key)
   if rounds.any(round => independence.has_dependent_tie(round, key)) { fail TiedKeys {} }
   independence.trace(rounds.flat_map(round => round))
 }
 
 // Whether two different actions that can't swap have keys that tie. Ties are next to each other in
-// a sorted list, so it's enough to compare each action with the latest of each kind.
+// a sorted list, and it's enough to remember one action of each kind among them.
 fn Independence.has_dependent_tie<Action: Key + Copy + Owned, Kind: Key + Copy + Owned, SortKey: Ordered>(
   self,
   sorted: [Action],
   key: fn(Action) -> SortKey,
 ) -> Bool {
+  proved require is_sorted_by(sorted, key)
+  claim result == @any_dependent_tie(sorted, key)
+
   keys = sorted.map(key)
-  var latest = Map<Kind, Size>()
+  var tied = Map<Kind, Action>()
   for at, action in sorted {
-    kind = @kind_of(action)
-    for other_kind, other in latest {
-      is_tied = keys_tie(keys[other], keys[at]) and sorted[other] != action
-      if is_tied and not @are_independent(other_kind, kind) { return true }
+    invariant not @any_dependent_tie(sorted[..at], key)
+    invariant every k, other in tied {
+      @kind(other) == some(k) and sorted[..at].has(other) and keys_tie(key(other), keys[at - 1])
     }
 
-    latest[kind] = at
+    invariant every i in 0..at {
+      if keys_tie(keys[i], keys[at - 1]) { @kind(sorted[i]) is some(k) and tied.has(k) }
+    }
+
+    if at > 0 and not keys_tie(keys[at - 1], keys[at]) { tied.clear() }
+    kind = @kind_of(action)
+    if tied.any((k, other) => other != action and not @are_independent(k, kind)) { return true }
+    tied[kind] = action
   }
 
   false
