@@ -1,6 +1,6 @@
 // These laws are about several calls, which they make as an importer would. Each holds for any
 // declaration of independence. The file is only here for its proofs, and can't be imported.
-import ./traces { Independence, Merge, Sequence, Settlement, Trace, itself, logs_of }
+import ./traces { Independence, Merge, Sequence, Settlement, Trace, copies_of, itself, logs_of }
 
 type Declaration = Independence<Int, Int>
 
@@ -521,4 +521,55 @@ pub fn translation_needs_no_key(
   claim succeeds
 
   _ = from.trace(log).translate(translation, to)
+}
+
+// Translating each action to itself, under the trace's own declaration, gives an equal trace.
+pub fn translating_to_itself(
+  independence: Declaration,
+  log: [Int],
+  take key: fn(Int) -> F64,
+) -> Bool {
+  claim succeeds and result
+
+  prove every n: Size {
+    not independence.any_dependent_tie(independence.in_round(log, n).map(itself), key)
+  } by {
+    independence.round_runs_together(log, n)
+  }
+
+  original = independence.trace(log)
+  original == original.translate(itself, independence)
+    and original == original.translate(itself, independence, key)
+}
+
+// If x and y can't swap, and nor could the actions that they came from, they keep the log's order.
+pub fn translating_keeps_order(
+  from: Declaration,
+  log: [Int],
+  take translation: fn(Int) -> Int,
+  to: Declaration,
+  x: Int,
+  y: Int,
+) -> List<Int> {
+  spec are_bound = from.originals_depend(log, (old translation), x, y) and not to.independent(x, y)
+
+  claim succeeds
+  claim if succeeds and are_bound {
+    copies_of(result, x, y) == copies_of(log.map(translation), x, y)
+  }
+
+  translated = from.trace(log).translate(translation, to)
+  actions = translated.actions()
+  proof if are_bound {
+    to.same_order(translated.some_order(), actions, itself, x, y)
+    prove every order: Sequence<Int> {
+      if from.equivalent(log, order.actions) {
+        copies_of(order.actions.map(translation), x, y) == copies_of(log.map(translation), x, y)
+      }
+    } by {
+      from.same_order(log, order.actions, translation, x, y)
+    }
+  }
+
+  actions
 }

@@ -423,3 +423,50 @@ pub spec fn Independence.any_dependent_tie<Action: Key + Copy + Owned, Kind: Key
     any b in actions { are_tied(a, b, key) and not @independent(a, b) }
   }
 }
+
+// Whether swaps can give the sequence an order that translates to this one, action by action.
+pub spec fn Independence.is_translation<Action: Key + Copy + Owned, Kind: Key + Copy + Owned, NewAction: Key + Copy + Owned>(
+  self,
+  sequence: [Action],
+  translation: fn(Action) -> NewAction,
+  translated: [NewAction],
+) -> Bool {
+  any order: Sequence<Action> {
+    @equivalent(sequence, order.actions) and order.actions.map(translation) == translated
+  }
+}
+
+pub spec fn Independence.has_translated_tie<Action: Key + Copy + Owned, Kind: Key + Copy + Owned, NewAction: Key + Copy + Owned, NewKind: Key + Copy + Owned, SortKey: Ordered>(
+  self,
+  sequence: [Action],
+  translation: fn(Action) -> NewAction,
+  to: Independence<NewAction, NewKind>,
+  key: fn(NewAction) -> SortKey,
+) -> Bool {
+  any n: Size {
+    to.any_dependent_tie(@in_round(sequence, n).map(translation), key)
+  }
+}
+
+// Whether no action that translates to x can swap with one that translates to y.
+pub spec fn Independence.originals_depend<Action: Key + Copy + Owned, Kind: Key + Copy + Owned, NewAction: Key + Copy + Owned>(
+  self,
+  actions: [Action],
+  translation: fn(Action) -> NewAction,
+  x: NewAction,
+  y: NewAction,
+) -> Bool {
+  every a in actions {
+    every b in actions {
+      if translation(a) == x and translation(b) == y { not @independent(a, b) }
+    }
+  }
+}
+
+pub spec fn copies_of<Action: Key + Copy + Owned>(
+  actions: [Action],
+  x: Action,
+  y: Action,
+) -> [Action] {
+  actions.filter(action => action == x or action == y)
+}

@@ -12,10 +12,7 @@ pub fn Trace.translate<Action: Key + Copy + Owned, Kind: Key + Copy + Owned, New
   independence: Independence<NewAction, NewKind>,
   key: fn(NewAction) -> SortKey = itself,
 ) -> Trace<NewAction, NewKind> fails TiedKeys {
-  claim fails == any n: Size {
-    independence.any_dependent_tie(@independence.in_round(@sequence, n).map(translation), key)
-  }
-
+  claim fails == @independence.has_translated_tie(@sequence, translation, independence, key)
   claim if succeeds { identical(result.independence, independence) }
   claim if succeeds {
     any sorted: List<List<NewAction>> {
@@ -24,8 +21,18 @@ pub fn Trace.translate<Action: Key + Copy + Owned, Kind: Key + Copy + Owned, New
     }
   }
 
+  // Nothing is lost or invented, and no action overtakes one that it couldn't swap with.
+  claim if succeeds { is_permutation(result.sequence, @sequence.map(translation)) }
+  claim if succeeds {
+    @independence.is_translation(@sequence, translation, result.sequence)
+  }
+
   rounds = @independence.schedule(@sequence).map(round => round.map(translation).sorted_by(key))
-  prove @independence.are_translated_rounds(@sequence, translation, rounds, key)
+  proof {
+    @independence.translated_rounds_replay(@sequence, translation, rounds, key)
+    @independence.translated_ties_are_found(@sequence, translation, independence, rounds, key)
+  }
+
   if rounds.any(round => independence.has_dependent_tie(round, key)) { fail TiedKeys {} }
   independence.trace(rounds.flat_map(round => round))
 }
