@@ -1,6 +1,8 @@
 // These laws are about several calls, which they make as an importer would. Each holds for any
 // declaration of independence. The file is only here for its proofs, and can't be imported.
-import ./traces { Independence, Merge, Sequence, Settlement, Trace, copies_of, itself, logs_of }
+import ./traces {
+  Independence, Merge, Sequence, Settlement, Trace, copies_of, flattened, itself, logs_of,
+}
 
 type Declaration = Independence<Int, Int>
 
@@ -572,4 +574,47 @@ pub fn translating_keeps_order(
   }
 
   actions
+}
+
+// Both calls fail, or they give equal traces, even if the new declaration lets less swap.
+pub fn translate_ignores_order(
+  from: Declaration,
+  log: Reordered,
+  take translation: fn(Int) -> Int,
+  to: Declaration,
+  take key: fn(Int) -> F64,
+) -> Bool {
+  claim if is_reordered(from, log) { result }
+
+  translate_alike(from, log, translation, to, itself)
+    and translate_alike(from, log, translation, to, key)
+}
+
+fn translate_alike<SortKey: Ordered>(
+  from: Declaration,
+  log: Reordered,
+  translation: fn(Int) -> Int,
+  to: Declaration,
+  key: fn(Int) -> SortKey,
+) -> Bool {
+  claim if is_reordered(from, log) { result }
+
+  Reordered { original, swapped } = log
+  proof if is_reordered(from, log) {
+    from.same_translated_ties(original, swapped, translation, to, key)
+    prove every of_u: List<List<Int>> {
+      every of_v: List<List<Int>> {
+        if not from.has_translated_tie(original, translation, to, key)
+            and from.are_translated_rounds(original, translation, of_u, key)
+            and from.are_translated_rounds(swapped, translation, of_v, key) {
+          to.equivalent(flattened(of_u), flattened(of_v))
+        }
+      }
+    } by {
+      from.same_translation(original, swapped, translation, to, of_u, of_v, key)
+    }
+  }
+
+  (from.trace(original).translate(translation, to, key) catch _ { none })
+    == (from.trace(swapped).translate(translation, to, key) catch _ { none })
 }

@@ -12,7 +12,7 @@ part src/split, src/replicas, src/clashes, src/translate
 part proofs/swaps, proofs/leading, proofs/remainder, proofs/overlap
 part proofs/prefixes, proofs/extensions, proofs/rounds, proofs/canonical, proofs/ties
 part proofs/conflicts, proofs/split, proofs/merge, proofs/merge_laws, proofs/settle_laws
-part proofs/clashes, proofs/translate
+part proofs/clashes, proofs/translate, proofs/translate_laws
 
 // A sequence of actions, up to swaps of independent neighbors. It keeps just one of its orders,
 // which callers aren't shown.
