@@ -47,6 +47,24 @@ fn main() {
 }
 ```
 
+To compare two logs without their timestamps, translate them first:
+
+```stet
+import local/traces { Independence }
+
+fn without_time(line: Text) -> Text { line.cut('@').0 }
+
+fn main() {
+  kitchen = Independence<Text, Text>.of_pairs(without_time, [("boil", "toast")])
+  monday = kitchen.trace(["boil@7:00", "toast@7:02", "eat@7:10"])
+  sunday = kitchen.trace(["toast@9:30", "boil@9:31", "eat@9:45"])
+  Console.print("{monday == sunday}")  // false
+
+  routine = monday.translate(without_time, kitchen)
+  Console.print("{routine == sunday.translate(without_time, kitchen)}")  // true
+}
+```
+
 demo/main.stet goes on to compare, merge and settle a bank's logs, whose events carry data.
 
 ## Calls
@@ -67,6 +85,7 @@ An action can be any value that could be a Map's key. `kind_of` gives its kind, 
 | `a.rounds()` | Returns the canonical form: sorted rounds of actions that can run together. |
 | `a.actions()` | Returns those rounds as one list, which can stand for the trace in a Map or a Set. |
 | `a.rounds_by(key)`, `a.actions_by(key)` | Do the same for actions that have no `<`, such as variants. The key must depend only on the action. They fail with `TiedKeys` if two different actions in one round have the same key. |
+| `a.translate(translation, independence)` | Returns a trace of that declaration, with each action replaced by its translation, which may be of another type. The translation must depend only on the action. If the translations have no `<`, add a sort key for them, as a third argument. |
 | `independence.merge(histories)` | Keeps each history's greatest beginning that conflicts with none of the others, each taken whole. A majority counts for nothing. Returns `merged`, the shortest history that starts with all those beginnings, and `held_back`, the rest of each history. |
 | `independence.clashes(histories)` | Says why work is held back. Returns a `Clash { position, action, other_position, other_action }` for each different action in the first round of a held-back part, and each other part that doesn't start with it but has an action that it can't swap with. `other_action` is the first of those in that part's `actions()`. Entries are sorted by their first three fields. |
 | `independence.clashes_by(histories, key)` | Does the same in the order of a key. It fails with `TiedKeys` if `rounds_by(key)` does for any held-back part. |
@@ -74,9 +93,11 @@ An action can be any value that could be a Map's key. `kind_of` gives its kind, 
 
 Parts are traces, in the list's order, and positions count from 0. An empty list gives the empty history, no parts and no clashes.
 
+In a translation, actions that had to come in a certain order stay in it, unless the new declaration lets swaps change it. Two that had no order are given one if their translations can't swap: the earlier round goes first, and within a round, the translation that sorts first. So equal traces have equal translations, but where an order was given, the translation of a trace may not start with that of its prefix. `translate` only fails, with `TiedKeys`, if your key ties two different translations of one round that can't swap. So if all that could swap still can, `_ => 0` will do as a key.
+
 Make the traces that you combine from one `Independence`, and make a call on a list through that one. Traces of different ones are never equal, and combining them panics. Declarations are compared by their functions and what those store, and 0.0 and -0.0 count as the same there, even if your rule tells them apart. The exception is two declarations whose functions both store a NaN, which `==` can't compare. Those count as the same if they treat the actions of both traces alike.
 
-For n actions of k different kinds, a call takes O(n k) time and O(n) memory, apart from sorting the rounds. So keep amounts and timestamps out of a kind. A million actions of ten kinds take about a tenth of a second, but 100,000 actions that are each a kind of their own can take ten seconds. A call on a list takes that time for each two of its histories, however much is held back. Three that share a million different Text actions merge in about a second.
+For n actions of k different kinds, a call takes O(n k) time and O(n) memory, apart from sorting the rounds. For `translate`, k counts the new kinds too. So keep amounts and timestamps out of a kind. A million actions of ten kinds take about a tenth of a second, but 100,000 actions that are each a kind of their own can take ten seconds. A call on a list takes that time for each two of its histories, however much is held back. Three that share a million different Text actions merge in about a second.
 
 Traces share their declaration, however large it is. But a call on two traces also compares what their `kind_of` and `rule` store, so put a large table in a `Frozen` list, which `==` skips. It goes through the whole of a Map, a Set or a list that holds floats.
 
@@ -93,16 +114,18 @@ Of traces that were made from one `Independence`:
 - The merged history conflicts with no history in the list. Followed by a held-back part, it's the common extension of itself and that part's history.
 - Reordering the list, or repeating a history, changes neither the merged history nor any held-back part. The settled history starts with the first history, and with the merged one.
 - The clashes are just the entries described above, listed by position, then in the order of that part's first round, then by the other position. `clashes` has one for every action in the first round of a held-back part. `clashes_by` fails exactly when two different actions in one round of a held-back part have keys that tie.
+- A translated trace has the declaration that was given, and exactly one translation for each action. It's one of the original's orders, translated action by action: the one that goes round by round, with each round's translations sorted. So two actions that couldn't swap, and whose translations can't either, keep their order.
+- Translating each action to itself, under the trace's own declaration, gives an equal trace, with any key or none. `translate` never fails without a key, and with one it fails exactly when two different translations of one round tie and can't swap.
 - `size()` counts every action, and `is_empty()` says whether there are none.
 - Reordering any trace by such swaps gives an equal answer, or the same failure, from every call.
 - No index or sum in the package goes out of range, and no call loops forever unless your own function does.
 
 What can swap is just what the pairs or the rule say, and no call combines traces of different declarations, apart from that exception for NaNs. That last rule is checked on every call, which panics if it's broken.
 
-The proofs cover any length, any declaration, and any key that depends only on the action. They're about calls that don't panic, since your own functions could. They're checked with Int actions and kinds and F64 keys, and with the types of the demo and the scripts for the calls that they make. src/meaning.stet defines their terms, proved.stet has the laws about several calls, and proofs/ has the lemmas.
+The proofs cover any length, any declaration, and any key or translation that depends only on the action. They're about calls that don't panic, since your own functions could. They're checked with Int actions and kinds and F64 keys, and with the types of the demo and the scripts for the calls that they make. src/meaning.stet defines their terms, proved.stet has the laws about several calls, and proofs/ has the lemmas.
 
 ## What's only tested
 - Which declarations are equal, and that traces of one declaration, or of equal ones, combine without a panic (tests/declarations.tests).
 - Speed. test/large.stet gives calls on a million actions a CPU limit, with repeated actions, a kind that's independent of itself, and conflicts that hold back up to a million actions of each history. test/large_declarations.stet limits the time and memory of many short traces of one large declaration. Neither measures a long trace's memory, or how time grows with the number of kinds in a trace or of histories in a list.
 
-The tests also compare the package with two models, for declarations by pairs and by a rule. One lists every reordering of up to seven actions, and the other handles 200 actions of 40 kinds. The second also merges and settles up to five shorter histories, and finds their clashes.
+The tests also compare the package with two models, for declarations by pairs and by a rule. One lists every reordering of up to seven actions, and the other handles 200 actions of 40 kinds. The second also merges and settles up to five shorter histories, and finds their clashes. Both check translations from one random declaration to another.
