@@ -50,7 +50,6 @@ proof fn Independence.translated_rounds_replay<Action: Key + Copy + Owned, Kind:
   @rounds_replay(sequence, rounds)
   translate_joined(rounds, translation, translated)
   @same_actions(sequence, order.actions)
-  permutation_map(order.actions, sequence, translation)
 }
 
 proof fn Independence.swaps_keep_actions(self, u: [Action], positions: [Int]) {
@@ -86,8 +85,6 @@ proof fn Independence.translated_ties_are_found<Action: Key + Copy + Owned, Kind
   prove every n: Size {
     to.any_dependent_tie(@in_round(sequence, n).map(translation), key)
       == (n < rounds.size and to.any_dependent_tie(rounds[n], key))
-  } by {
-    if n >= rounds.size { @later_round_is_empty(sequence, sequence.size, n) }
   }
 }
 
@@ -101,9 +98,6 @@ proof fn swap_keeps_copies<Action: Key + Copy + Owned>(
   require 0 <= at < u.size - 1, v == u[..at] + [u[at + 1], u[at]] + u[at + 2..]
   require (u[at], u[at + 1]) != (x, y), (u[at], u[at + 1]) != (y, x)
   claim copies_of(v, x, y) == copies_of(u, x, y)
-
-  prove u == u[..at] + [u[at], u[at + 1]] + u[at + 2..]
-  prove copies_of([u[at], u[at + 1]], x, y) == copies_of([u[at + 1], u[at]], x, y)
 }
 
 proof fn Independence.swaps_keep_order<Action: Key + Copy + Owned, Kind: Key + Copy + Owned, NewAction: Key + Copy + Owned>(

@@ -15,6 +15,7 @@ proof fn Independence.reorder_ties<Action: Key + Copy + Owned, Kind: Key + Copy 
   claim @equivalent(u, v)
 
   if v.first() is some(x) and u.find(x) is some(at) {
+    // x comes first in one sorted order, so all that's before it in the other ties with it.
     prove every i in 0..at { v.has(u[i]) and are_tied(u[i], x, key) }
     @move_past(u[..at], x)
     @append(u[..at] + [x], [x] + u[..at], u[at + 1..])
@@ -51,7 +52,6 @@ pub proof fn Independence.same_translated_ties<Action: Key + Copy + Owned, Kind:
       == to.any_dependent_tie(@in_round(v, n).map(translation), key)
   } by {
     @same_round(u, v, n)
-    permutation_map(@in_round(u, n), @in_round(v, n), translation)
   }
 }
 
@@ -76,9 +76,8 @@ pub proof fn Independence.same_translation<Action: Key + Copy + Owned, Kind: Key
     @same_round(u, v, min(of_u.size, of_v.size))
   }
 
-  @translated_ties_are_found(u, translation, to, of_u, key)
   prove every n, round in of_u { to.equivalent(round, of_v[n]) } by {
-    @same_round(u, v, n)
+    @same_round(u, v, n)  // So the two are sorted orders of the same translations.
     permutation_map(@in_round(u, n), @in_round(v, n), translation)
     to.reorder_ties(round, of_v[n], key)
   }
