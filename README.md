@@ -110,22 +110,29 @@ Of traces that were made from one `Independence`:
 - A prefix can be removed exactly when some reordering begins with it, and putting it back restores an equal trace. Joining two traces and removing the first leaves the second.
 - The common prefix begins both traces, and whatever else begins both begins it too.
 - The common extension starts with both traces. It's found whenever any history does, and begins every such history.
-- Merging and settling keep just the greatest beginning of each history that's allowed, and that followed by its held-back or rejected part is the history again. The merged or settled history is the shortest that starts with what's kept.
-- The merged history conflicts with no history in the list. Followed by a held-back part, it's the common extension of itself and that part's history.
+- Merging keeps each history's greatest beginning that conflicts with no other history. Settling keeps its greatest beginning that doesn't conflict with what's settled so far.
+- Neither loses or invents anything. What's kept of a history, followed by its held-back or rejected part, is that history again. The merged or settled history is the shortest that starts with all that's kept.
+- The merged history conflicts with no history in the list. Adding a held-back part to it gives its common extension with that part's history.
 - Reordering the list, or repeating a history, changes neither the merged history nor any held-back part. The settled history starts with the first history, and with the merged one.
-- The clashes are just the entries described above, listed by position, then in the order of that part's first round, then by the other position. `clashes` has one for every action in the first round of a held-back part. `clashes_by` fails exactly when two different actions in one round of a held-back part have keys that tie.
-- A translated trace has the declaration that was given, and exactly one translation for each action. It's one of the original's orders, translated action by action: the one that goes round by round, with each round's translations sorted. So two actions that couldn't swap, and whose translations can't either, keep their order.
-- Translating each action to itself, under the trace's own declaration, gives an equal trace, with any key or none. `translate` never fails without a key, and with one it fails exactly when two different translations of one round tie and can't swap.
+- The clashes are just the entries described above, listed by position, then in the order of that part's first round, then by the other position. `clashes` has at least one for every action in the first round of a held-back part. `clashes_by` fails exactly when two different actions in one round of a held-back part have keys that tie.
+- A translated trace has the declaration that was given, and exactly one translation for each action. It's made from the original's rounds in turn, with each round's translations sorted. So two actions that couldn't swap, and whose translations can't either, keep their order.
+- Translating each action to itself, under the trace's own declaration, gives an equal trace, with any key or none.
+- `translate` never fails without a key. With one, it fails exactly when two different translations of one round tie and can't swap.
 - `size()` counts every action, and `is_empty()` says whether there are none.
-- Reordering any trace by such swaps gives an equal answer, or the same failure, from every call.
+- Every call gives an equal answer, or the same failure, whichever of a trace's orders it was made from.
 - No index or sum in the package goes out of range, and no call loops forever unless your own function does.
 
-What can swap is just what the pairs or the rule say, and no call combines traces of different declarations, apart from that exception for NaNs. That last rule is checked on every call, which panics if it's broken.
+It's also proved that what can swap is just what the pairs or the rule say.
 
-The proofs cover any length, any declaration, and any key or translation that depends only on the action. They're about calls that don't panic, since your own functions could. They're checked with Int actions and kinds and F64 keys, and with the types of the demo and the scripts for the calls that they make. src/meaning.stet defines their terms, proved.stet has the laws about several calls, and proofs/ has the lemmas.
+Each call that combines traces checks that their declarations are the same, as described above, and panics if they aren't. That check goes by `==` on what your functions store, so it misses a difference that `==` ignores, such as the order of a Map's entries. If your functions depend on that, traces of the two declarations combine with no warning, and the rules above may not hold.
+
+The proofs cover any length, any declaration, and any key or translation that depends only on the action. They're about calls that don't panic, since your own functions could. They're checked with Int actions, kinds and translations, and Int or F64 keys. Some are also checked with the types in the demo and the scripts. Other types run the same code, but no proof here is checked with them.
+
+src/meaning.stet defines the proofs' terms, proved.stet has the laws about several calls, and proofs/ has the lemmas.
 
 ## What's only tested
 - Which declarations are equal, and that traces of one declaration, or of equal ones, combine without a panic (tests/declarations.tests).
+- Translating actions into another type (tests/translate.tests).
 - Speed. test/large.stet gives calls on a million actions a CPU limit, with repeated actions, a kind that's independent of itself, and conflicts that hold back up to a million actions of each history. test/large_declarations.stet limits the time and memory of many short traces of one large declaration. Neither measures a long trace's memory, or how time grows with the number of kinds in a trace or of histories in a list.
 
 The tests also compare the package with two models, for declarations by pairs and by a rule. One lists every reordering of up to seven actions, and the other handles 200 actions of 40 kinds. The second also merges and settles up to five shorter histories, and finds their clashes. Both check translations from one random declaration to another.
