@@ -1,7 +1,7 @@
 // Runs each call on logs of a million events, in orders that are far apart. A call that took
 // quadratic time would go over its limit.
-import tasks
 import traces { Independence, Trace, itself }
+import ./support/limits { confirm_within }
 
 const workers = 10
 const steps = 100_000
@@ -23,8 +23,6 @@ type Declaration = Independence<Event, Int>
 const reader = workers
 const barrier = workers + 1
 
-data WrongAnswer { call: Text }
-
 fn worker_of(event: Event) -> Int { event.worker }
 
 fn are_independent(a: Int, b: Int) -> Bool {
@@ -35,17 +33,6 @@ fn sort_key(event: Event) -> (Int, Int) { (event.worker, event.step) }
 
 fn confirm(call: Str, is_right: concurrent fn() -> Bool) {
   confirm_within(cpu_limit, call, is_right)
-}
-
-fn confirm_within(limit: Duration, call: Str, is_right: concurrent fn() -> Bool) {
-  started = Clock.monotonic()
-  is_confirmed = tasks.isolated(limits: tasks.Limits { cpu: :total(limit) }, is_right) catch stop {
-    Log.line("{call} was stopped")
-    fail stop
-  }
-
-  if not is_confirmed { fail WrongAnswer { call } }
-  Console.print("  {call}: {(Clock.monotonic() - started).ms()} ms")
 }
 
 // Each worker goes round and round this many different actions.
