@@ -1,4 +1,5 @@
 import random
+import traces { Independence }
 import ./accesses { histories, store, written }
 import ./model { Sequence, World }
 import ./replica_model { random_replicas }
@@ -31,6 +32,20 @@ test "nothing is held back without a conflict" {
   expect_merged(["wx1", "wx1 wx2", "wy3"], "wx1 wy3 wx2", ["", "", ""])
   expect_merged(["wx1 wx2"], "wx1 wx2", [""])
   expect_merged([], "", [])
+}
+
+fn last_digit(action: Int) -> Int { action % 10 }
+
+fn are_different(a: Int, b: Int) -> Bool { a != b }
+
+test "a history that's only behind can still be in dispute" {
+  digits = Independence<Int, Int>.of_rule(last_digit, are_different)
+  traces = [digits.trace([0, 1]), digits.trace([0]), digits.trace([]), digits.trace([10])]
+  merge = digits.merge(traces)
+  expect merge.merged.actions() == [1]
+  expect merge.held_back.map(part => part.actions()) == [[0], [0], [], [10]]
+  expect digits.clashes(traces).map(c => (c.position, c.action, c.other_position, c.other_action))
+    == [(0, 0, 3, 10), (1, 0, 3, 10), (3, 10, 0, 0), (3, 10, 1, 0)]
 }
 
 test "random histories merge as the model's do" (seed: u64) {

@@ -1,0 +1,58 @@
+// Merges many histories that agree, along with one that's empty, behind or in conflict.
+import traces { Clash, Independence, Trace }
+import ./support/limits { confirm_within }
+
+const promised_limit = 10s
+
+type History = Trace<Int, Int>
+
+fn last_digit(action: Int) -> Int { action % 10 }
+
+fn are_different(a: Int, b: Int) -> Bool { a != b }
+
+fn numbers_below(end: Int) -> List<Int> { List.filled_by(end, n => n) }
+
+fn placed(odd: History, position: Int, others: [History]) -> List<History> {
+  others[..position] + [odd] + others[position..]
+}
+
+fn confirm_the_hundred(position: Size) {
+  digits = Independence<Int, Int>.of_rule(last_digit, are_different)
+  logs = List.filled_by(100, h => numbers_below(100_000 - h))
+  hundred = logs.map(log => digits.trace(log))
+  for size in [0, 50_000] {
+    Console.print("A hundred long histories, and their first {size} actions at {position}")
+    histories = placed(digits.trace(numbers_below(size)), position, hundred)
+    confirm_within(promised_limit, "merge", () => {
+      merge = digits.merge(histories)
+      merge.merged == hundred[0] and merge.held_back == List.filled(101, digits.trace([]))
+    })
+
+    confirm_within(promised_limit, "clashes", () => digits.clashes(histories).is_empty())
+  }
+
+  Console.print("A hundred long histories, and one conflicting action at {position}")
+  odd = digits.trace([100_000])
+  histories = placed(odd, position, hundred)
+  tens = logs.map(log => digits.trace(log.filter(n => n % 10 == 0)))
+  confirm_within(promised_limit, "merge", () => {
+    merge = digits.merge(histories)
+    merge.merged == digits.trace(logs[0].filter(n => n % 10 != 0))
+      and merge.held_back == placed(odd, position, tens)
+      and merge.held_back.sum(part => part.size()) == 999_551
+  })
+
+  var expected = List<Clash<Int>>()
+  for h in 0..=100 {
+    if h == position { continue }
+    expected.push(Clash { position: h, action: 0, other_position: position, other_action: 100_000 })
+    expected.push(Clash { position, action: 100_000, other_position: h, other_action: 0 })
+  }
+
+  expected.sort_by(clash => clash.position)
+  confirm_within(promised_limit, "clashes", () => digits.clashes(histories) == expected)
+}
+
+fn main() {
+  for position in [0, 50, 100] { confirm_the_hundred(position) }
+}
