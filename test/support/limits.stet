@@ -13,3 +13,12 @@ pub fn confirm_within(limit: Duration, call: Str, is_right: concurrent fn() -> B
   if not is_confirmed { fail WrongAnswer { call } }
   Console.print("  {call}: {(Clock.monotonic() - started).ms()} ms")
 }
+
+// The limit for what should take "a few times" as long as this work. It allows for a busy machine.
+pub fn few_times(call: Str, work: fn()) -> Duration {
+  started = Clock.monotonic()
+  work()
+  time = Clock.monotonic() - started
+  Console.print("  {call}: {time.ms()} ms")
+  time * 10 + 100ms
+}

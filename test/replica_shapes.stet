@@ -1,0 +1,85 @@
+// Where all but one of the histories agree, merging and listing the clashes should take a few times
+// as long as settling. This tries each way to agree, with each odd history, in each place.
+import traces { Independence }
+import ./support/limits { confirm_within, few_times }
+
+const replicas = 100
+const size = 3000
+
+// An action's kind is its last digit. Reads swap with each other too, and a barrier with nothing.
+const reading = 9
+const barrier = -1
+
+fn last_digit(action: Int) -> Int { action % 10 }
+
+fn are_independent(a: Int, b: Int) -> Bool {
+  a != barrier and b != barrier and (a != b or a == reading)
+}
+
+fn numbers(start: Int, count: Int) -> List<Int> { List.filled_by(count, n => start + n) }
+
+type Agreement =
+  | nearly_level
+  | each_further_behind
+  | each_further_ahead
+  | each_ahead_in_one_kind
+  | each_with_its_own_reads
+  | short_until_the_last
+
+fn Agreement.log(self, replica: Int) -> List<Int> {
+  match self {
+    :nearly_level => numbers(0, size - replica)
+    :each_further_behind => numbers(0, size * (replicas - replica) / replicas)
+    :each_further_ahead => numbers(0, size * (replica + 1) / replicas)
+    :each_ahead_in_one_kind => numbers(0, size).filter(n => n < size / 2 or n % 10 == replica % 10)
+    :each_with_its_own_reads =>
+      numbers(0, size) + numbers(size + 10 * replica, 10).map(n => 10 * n + reading)
+    :short_until_the_last => numbers(0, if replica == replicas - 1 { 50 * size } else { size / 3 })
+  }
+}
+
+type Oddity =
+  | empty
+  | behind
+  | one_conflicting_action
+  | one_barrier
+  | conflicting_late
+  | conflicting_throughout
+  | long_and_conflicting
+
+// No history that agrees has an action as large as this.
+const unknown = 1_000_000
+
+table Oddity.log(self) -> List<Int> {
+  :empty                  => []
+  :behind                 => numbers(0, size / 4)
+  :one_conflicting_action => [unknown]
+  :one_barrier            => [barrier]
+  :conflicting_late       => numbers(0, size / 2) + [unknown]
+  :conflicting_throughout => numbers(unknown, size)
+  :long_and_conflicting   => numbers(unknown, 50 * size).map(n => 10 * n)
+}
+
+fn confirm_list(agreement: Agreement, oddity: Oddity, position: Size) {
+  Console.print("{agreement}, with one that's {oddity} at {position}")
+  independence = Independence<Int, Int>.of_rule(last_digit, are_independent)
+  var logs = List.filled_by(replicas, replica => agreement.log(replica))
+  logs.insert(position, oddity.log())
+  histories = logs.map(log => independence.trace(log))
+  is_calm = oddity is :empty | :behind
+
+  limit = few_times("settle", () => { _ = independence.settle(histories) })
+  confirm_within(limit, "merge", () => {
+    independence.merge(histories).held_back.all(part => part.is_empty()) == is_calm
+  })
+
+  confirm_within(limit, "clashes", () => independence.clashes(histories).is_empty() == is_calm)
+}
+
+fn main() {
+  for agreement in Agreement.all {
+    for oddity in Oddity.all {
+      for position in [0, replicas / 2, replicas] { confirm_list(agreement, oddity, position) }
+    }
+  }
+}
