@@ -49,19 +49,6 @@ proof fn Independence.shorten_shared(
   }
 }
 
-proof fn Independence.shared_is_undisputed(
-  self,
-  logs: [List<Action>],
-  shared: [Action],
-  branches: [List<Action>],
-) {
-  require @are_branches(logs, shared, branches)
-  claim every at, log in logs { @compatible(shared, log) } by {
-    @prefix_by(log, shared, branches[at])
-    @prefix_of_joined(log, [])
-  }
-}
-
 proof fn Independence.undisputed_after(
   self,
   logs: [List<Action>],
@@ -118,39 +105,95 @@ proof fn Independence.leader_is_disputed(
   @grow_prefix(log, beginning, rest, x)
 }
 
+proof fn Independence.least_after(
+  self,
+  shared: [Action],
+  whole: [Action],
+  logs: [List<Action>],
+  longer: [List<Action>],
+) {
+  require @is_least_extension(whole, logs), logs.size > 0 or shared.size == 0
+  require longer.size == logs.size, every at, log in logs { longer[at] == shared + log }
+  claim @is_least_extension(shared + whole, longer)
+
+  prove every at, log in longer { @is_prefix(log, shared + whole) } by {
+    @prefix_after(shared, logs[at], whole)
+  }
+
+  prove every rival: Sequence<Action> {
+    if @extends_all(rival.actions, longer) { @is_prefix(shared + whole, rival.actions) }
+  } by {
+    rest = Sequence { actions: without_each(rival.actions, shared) }
+    prove every at, log in logs { @is_prefix(log, rest.actions) } by {
+      @reflexive(longer[at])
+      @cancel_shared(longer[at], shared, log, rival.actions)
+    }
+
+    prove @is_prefix(whole, rest.actions)
+    if logs.size > 0 {
+      @reflexive(longer[0])
+      @cancel_shared(longer[0], shared, logs[0], rival.actions)
+      @prefix_after(shared, whole, rest.actions)
+      @reorder_whole(shared + whole, shared + rest.actions, rival.actions)
+    }
+  }
+}
+
+proof fn Independence.merge_after(
+  self,
+  logs: [List<Action>],
+  shared: [Action],
+  branches: [List<Action>],
+  added: [Action],
+  held_back: [List<Action>],
+) {
+  require @are_branches(logs, shared, branches), logs.size > 0 or shared.size == 0
+  require @is_merge(branches, added, held_back), @is_undisputed(added, branches)
+  claim @is_merge(logs, shared + added, held_back), @is_undisputed(shared + added, logs)
+
+  @undisputed_after(logs, shared, branches, added)
+  prove every chosen: Kept<Action> {
+    if @merges_by_keeping(branches, chosen.beginnings, added, held_back) {
+      @is_merge(logs, shared + added, held_back)
+    }
+  } by {
+    longer = Kept<Action> { beginnings: chosen.beginnings.map(beginning => shared + beginning) }
+    prove every at, log in logs { @keeps(log, logs, longer.beginnings[at], held_back[at]) } by {
+      @keeps_after(logs, shared, branches, at, chosen.beginnings[at], held_back[at])
+    }
+
+    @least_after(shared, added, chosen.beginnings, longer.beginnings)
+    prove @merges_by_keeping(logs, longer.beginnings, shared + added, held_back)
+  }
+}
+
 proof fn Independence.add_undisputed(
   self,
   logs: [List<Action>],
   at: Int,
-  shared: [Action],
-  added: [Action],
-  beginning: [Action],
+  merged: [Action],
+  next: [Action],
   overlap: Overlap<Action>,
 ) {
-  merged = shared + added
-  next = shared + beginning
-
-  require 0 <= at < logs.size, @is_prefix(next, logs[at]), @is_overlap(beginning, added, overlap)
+  require 0 <= at < logs.size, @is_prefix(next, logs[at]), @is_overlap(next, merged, overlap)
   require @is_undisputed(merged, logs), @is_undisputed(next, logs)
 
   claim @is_common_extension(merged + overlap.left_rest, merged, next)
   claim @is_undisputed(merged + overlap.left_rest, logs)
 
-  @prepend(shared, added, overlap.shared + overlap.right_rest)
-  @prepend(shared, beginning, overlap.shared + overlap.left_rest)
-  @rests_decide_extension(
-    merged,
-    next,
-    shared + overlap.shared,
-    overlap.right_rest,
-    overlap.left_rest,
-  )
+  @rests_decide_extension(merged, next, overlap.shared, overlap.right_rest, overlap.left_rest)
   prove every log in logs { @compatible(merged + overlap.left_rest, log) } by {
     @extension_is_compatible(merged + overlap.left_rest, merged, next, log)
   }
 }
 
-proof fn Independence.empty_is_least(self) { claim @is_least_extension([], []) }
+proof fn Independence.empty_is_least(self, logs: [List<Action>]) {
+  claim @is_least_extension([], [])
+  claim every log in logs { @compatible([], log) } by {
+    @empty_prefix(log)
+    @prefix_of_joined(log, [])
+  }
+}
 
 proof fn Independence.extend_one_more(
   self,
@@ -159,13 +202,8 @@ proof fn Independence.extend_one_more(
   next: [Action],
   after: [Action],
 ) {
-  require if logs.size == 0 { @is_prefix(before, next) } else { @is_least_extension(before, logs) }
-  require @is_common_extension(after, before, next)
+  require @is_least_extension(before, logs), @is_common_extension(after, before, next)
   claim @is_least_extension(after, logs + [next])
 
-  prove every rival: Sequence<Action> {
-    if @extends_all(rival.actions, logs + [next]) { @is_prefix(after, rival.actions) }
-  } by {
-    if logs.size == 0 { @prefix_of_prefix(before, next, rival.actions) }
-  }
+  prove every log in logs { @is_prefix(log, after) } by { @prefix_of_prefix(log, before, after) }
 }

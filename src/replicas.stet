@@ -20,45 +20,13 @@ pub fn Independence.merge(self, histories: [Trace<Action, Kind>]) -> Merge<Actio
 
   @check_declares_all(histories)
 
-  // Replicas mostly agree, so it's much quicker to compare each two without what they all share.
+  // Replicas mostly agree, so it's much quicker to compare them without what they all share.
   (shared, branches) = @branches(histories)
-  var added = List<Action>(), held_back = List<Trace<Action, Kind>>()
-  spec var chosen = Kept<Action> { beginnings: [] }
-  proof @shared_is_undisputed(logs, shared, branches)
-  for position in 0..branches.size {
-    invariant chosen.beginnings.size == position, held_back.size == position, @made_all(held_back)
-    invariant every at, part in held_back {
-      @keeps(logs[at], logs, chosen.beginnings[at], part.sequence)
-    }
-
-    invariant @is_undisputed(shared + added, logs)
-    invariant if position == 0 {
-      added.size == 0
-    } else {
-      @is_least_extension(shared + added, chosen.beginnings)
-    }
-
-    (beginning, rest) = @hold_back(branches, position)
-    overlap = @overlap(beginning, added)
-    proof {
-      @keeps_after(logs, shared, branches, position, beginning, rest)
-      @add_undisputed(logs, position, shared, added, beginning, overlap)
-      @prefix_of_joined(shared, beginning)
-      @extend_one_more(
-        chosen.beginnings,
-        shared + added,
-        shared + beginning,
-        shared + added + overlap.left_rest,
-      )
-    }
-
-    spec chosen = Kept { beginnings: chosen.beginnings + [shared + beginning] }
-    added.extend(overlap.left_rest)
-    held_back.push(@trace(rest))
-  }
-
-  proof @empty_is_least()
-  Merge { merged: @trace(shared + added), held_back }
+  (added, held_back) = @merge_in_pairs(branches)
+  proof @merge_after(logs, shared, branches, added, held_back)
+  var parts = List<Trace<Action, Kind>>()
+  for part in take held_back { parts.push(@trace(part)) }
+  Merge { merged: @trace(shared + added), held_back: parts }
 }
 
 // Returns a beginning that all the histories share, and what follows it in each.
@@ -83,6 +51,34 @@ fn Independence.branches(
   }
 
   (shared, branches)
+}
+
+// Returns the merged log and the held-back parts. It compares each log with every other.
+fn Independence.merge_in_pairs(self, logs: [List<Action>]) -> (List<Action>, List<List<Action>>) {
+  claim @is_merge(logs, result.0, result.1), @is_undisputed(result.0, logs)
+
+  var merged = List<Action>(), held_back = List<List<Action>>()
+  spec var chosen = Kept<Action> { beginnings: [] }
+  proof @empty_is_least(logs)
+  for position in 0..logs.size {
+    invariant chosen.beginnings.size == position, held_back.size == position
+    invariant every at, part in held_back { @keeps(logs[at], logs, chosen.beginnings[at], part) }
+    invariant @is_undisputed(merged, logs), @is_least_extension(merged, chosen.beginnings)
+
+    (beginning, rest) = @hold_back(logs, position)
+    overlap = @overlap(beginning, merged)
+    proof {
+      @begins_kept(logs[position], logs, beginning, rest, [])
+      @add_undisputed(logs, position, merged, beginning, overlap)
+      @extend_one_more(chosen.beginnings, merged, beginning, merged + overlap.left_rest)
+    }
+
+    spec chosen = Kept { beginnings: chosen.beginnings + [beginning] }
+    merged.extend(overlap.left_rest)
+    held_back.push(rest)
+  }
+
+  (merged, held_back)
 }
 
 // Cuts one branch back by each of the others in turn. Returns what it keeps, and the rest.
