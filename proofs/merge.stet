@@ -34,18 +34,38 @@ spec fn Independence.are_branches(
   branches.size == logs.size and every at, log in logs { @equivalent(log, shared + branches[at]) }
 }
 
+spec fn Independence.are_forks(
+  self,
+  logs: [List<Action>],
+  shared: [Action],
+  unshared: [Action],
+  forks: [Fork<Action>],
+) -> Bool {
+  forks.size == logs.size and every at, fork in forks {
+    fork.lacking <= unshared.size
+      and @equivalent(logs[at], shared + unshared[..unshared.size - fork.lacking] + fork.rest)
+  }
+}
+
 proof fn Independence.shorten_shared(
   self,
   logs: [List<Action>],
   shared: [Action],
-  branches: [List<Action>],
+  unshared: [Action],
+  forks: [Fork<Action>],
   shorter: [Action],
   rest: [Action],
 ) {
-  require @are_branches(logs, shared, branches), @equivalent(shared, shorter + rest)
-  claim every at, log in logs { @equivalent(log, shorter + rest + branches[at]) } by {
-    @append(shared, shorter + rest, branches[at])
-    @transitive(log, shared + branches[at], shorter + rest + branches[at])
+  require @are_forks(logs, shared, unshared, forks), @equivalent(shared, shorter + rest)
+  claim @are_forks(logs, shorter, rest + unshared, forks)
+
+  longer = rest + unshared
+  prove every at, fork in forks {
+    @equivalent(logs[at], shorter + longer[..longer.size - fork.lacking] + fork.rest)
+  } by {
+    branch = unshared[..unshared.size - fork.lacking] + fork.rest
+    @append(shared, shorter + rest, branch)
+    @transitive(logs[at], shared + branch, shorter + rest + branch)
   }
 }
 

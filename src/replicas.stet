@@ -39,19 +39,31 @@ fn Independence.branches(
   claim @are_branches(logs, result.0, result.1), histories.size > 0 or result.0.size == 0
 
   first = histories.first() else return ([], [])
-  var shared = first.sequence, branches: List<List<Action>> = [[]]
+  var shared = first.sequence, unshared = List<Action>()
+  var forks: List<Fork<Action>> = [Fork { lacking: 0, rest: [] }]
   for at in 1..histories.size {
-    invariant @are_branches(logs[..at], shared, branches)
+    invariant @are_forks(logs[..at], shared, unshared, forks)
 
     overlap = @overlap(shared, histories[at].sequence)
-    proof @shorten_shared(logs[..at], shared, branches, overlap.shared, overlap.left_rest)
-    branches = branches.map(branch => overlap.left_rest + branch)
-    branches.push(overlap.right_rest)
+    proof @shorten_shared(logs[..at], shared, unshared, forks, overlap.shared, overlap.left_rest)
+    if not overlap.left_rest.is_empty() { unshared = overlap.left_rest + unshared }
+    forks.push(Fork { lacking: unshared.size, rest: overlap.right_rest })
     shared = overlap.shared
+  }
+
+  // The branches are only built now, since each history that's behind would lengthen them all.
+  var branches = List<List<Action>>()
+  for fork in take forks {
+    var branch = copy unshared[..unshared.size - fork.lacking]
+    branch.append(fork.rest)
+    branches.push(branch)
   }
 
   (shared, branches)
 }
+
+// A history is the first of its list, without the last `lacking` actions, and then `rest`.
+data Fork<Action> { lacking: Size, rest: List<Action> }
 
 // Returns the merged log and the held-back parts. It compares each log with every other.
 fn Independence.merge_in_pairs(self, logs: [List<Action>]) -> (List<Action>, List<List<Action>>) {
