@@ -8,11 +8,11 @@ pub module
 must only panic explicitly
 
 part src/independence, src/meaning, src/overlap, src/pairs, src/remainder, src/rounds
-part src/split, src/replicas, src/clashes, src/translate
+part src/split, src/replicas, src/camps, src/clashes, src/translate
 part proofs/swaps, proofs/leading, proofs/remainder, proofs/overlap
 part proofs/prefixes, proofs/extensions, proofs/rounds, proofs/canonical, proofs/ties
 part proofs/conflicts, proofs/split, proofs/merge, proofs/merge_laws, proofs/settle_laws
-part proofs/clashes, proofs/translate, proofs/translate_laws
+part proofs/copies, proofs/camps, proofs/clashes, proofs/translate, proofs/translate_laws
 
 // A sequence of actions, up to swaps of independent neighbors. It keeps just one of its orders,
 // which callers aren't shown.
@@ -133,14 +133,8 @@ pub fn Trace.common_extension(self, other: Trace<Action, Kind>) -> Trace<Action,
   claim @has_same_independence(other)
 
   @check_same_independence(other)
-  overlap = @independence.overlap(@sequence, other.sequence)
-  proof {
-    Overlap { shared, left_rest, right_rest } = overlap
-    @independence.rests_decide_extension(@sequence, other.sequence, shared, left_rest, right_rest)
-  }
-
-  if not @independence.can_all_swap(overlap.left_rest, overlap.right_rest) { return none }
-  @independence.trace(@sequence + overlap.right_rest)
+  missing = try @independence.missing_from(@sequence, other.sequence)
+  @independence.trace(@sequence + missing)
 }
 
 // Groups the actions into rounds that can each run together, with every action as early as its

@@ -60,11 +60,11 @@ proof fn Independence.kept_cover_undisputed(
   self,
   logs: [List<Action>],
   beginnings: [List<Action>],
-  merged: [Action],
   held_back: [List<Action>],
   whole: [Action],
 ) {
-  require @merges_by_keeping(logs, beginnings, merged, held_back)
+  require beginnings.size == logs.size, held_back.size == logs.size
+  require every at, log in logs { @keeps(log, logs, beginnings[at], held_back[at]) }
   claim @extends_all(whole, beginnings) == @extends_undisputed(whole, logs)
 
   if @extends_all(whole, beginnings) {
@@ -100,7 +100,7 @@ proof fn Independence.merged_is_least(
         and (@is_prefix(merged, rival) or not @extends_undisputed(rival, logs))
     }
   } by {
-    @kept_cover_undisputed(logs, chosen.beginnings, merged, held_back, merged)
+    @kept_cover_undisputed(logs, chosen.beginnings, held_back, merged)
   }
 }
 

@@ -61,3 +61,14 @@ fn Independence.overlap(self, left: [Action], right: [Action]) -> Overlap<Action
 
   Overlap { shared, left_rest, right_rest: remainder.actions() }
 }
+
+// Returns what follows `left` in its common extension with `right`, or none if they conflict.
+fn Independence.missing_from(self, left: [Action], right: [Action]) -> List<Action>? {
+  claim (result is not none) == @compatible(left, right)
+  claim if result is some(missing) { @is_common_extension(left + missing, left, right) }
+
+  Overlap { shared, left_rest, right_rest } = @overlap(left, right)
+  proof @rests_decide_extension(left, right, shared, left_rest, right_rest)
+  if not @can_all_swap(left_rest, right_rest) { return none }
+  right_rest
+}

@@ -22,7 +22,7 @@ pub fn Independence.merge(self, histories: [Trace<Action, Kind>]) -> Merge<Actio
 
   // Replicas mostly agree, so it's much quicker to compare them without what they all share.
   (shared, branches) = @branches(histories)
-  (added, held_back) = @merge_in_pairs(branches)
+  (added, held_back) = @merge_in_camps(branches)
   proof @merge_after(logs, shared, branches, added, held_back)
   var parts = List<Trace<Action, Kind>>()
   for part in take held_back { parts.push(@trace(part)) }

@@ -2,7 +2,7 @@ import random
 import traces { Independence }
 import ./accesses { histories, store, written }
 import ./model { Sequence, World }
-import ./replica_model { random_replicas }
+import ./replica_model { random_crowd, random_replicas }
 
 fn expect_merged(logs: [Str], merged: Str, held_back: List<Text>) {
   merge = store().merge(histories(logs))
@@ -55,8 +55,16 @@ test "random histories merge as the model's do" (seed: u64) {
     == replicas.expected_merge()
 }
 
+test "so do longer lists of histories that mostly agree" (seed: u64) {
+  replicas = random_crowd(seed)
+  merge = replicas.independence.merge(replicas.histories())
+  expect (merge.merged.actions(), merge.held_back.map(part => part.actions()))
+    == replicas.expected_merge()
+}
+
 test "many of those histories have some work merged, and some held back" {
-  merges = List.filled_by(100, seed => random_replicas(u64(seed)).expected_merge())
+  make = each(random_replicas, random_crowd)
+  merges = List.filled_by(100, seed => make(u64(seed)).expected_merge())
   expect merges.count(((merged, parts)) => merged.size > 0 and parts.any(part => part.size > 0))
     >= 30
 }

@@ -22,6 +22,25 @@ pub fn random_replicas(seed: u64) -> Replicas {
   Replicas { model, independence, logs }
 }
 
+// More logs, which all begin one run, apart from up to three that have an action of their own.
+pub fn random_crowd(seed: u64) -> Replicas {
+  var rng = random.new(seed), logs = List<Log>()
+  (model, independence) = random_declaration(edit rng)
+  run = List.filled_by(12, _ => rng.below(model.can_swap.size))
+  for _ in 0..rng.between(4, 12) {
+    var log = model.shuffled(run, edit rng)
+    log.truncate(rng.below(run.size + 1))
+    logs.push(log)
+  }
+
+  for at in 0..rng.below(4) {
+    logs[at].insert(rng.below(logs[at].size + 1), rng.below(model.can_swap.size))
+  }
+
+  rng.shuffle(edit logs)
+  Replicas { model, independence, logs }
+}
+
 pub fn Replicas.histories(self) -> List<Trace<Int, Int>> {
   @logs.map(log => @independence.trace(log))
 }

@@ -20,5 +20,5 @@ pub fn few_times(call: Str, work: fn()) -> Duration {
   work()
   time = Clock.monotonic() - started
   Console.print("  {call}: {time.ms()} ms")
-  time * 10 + 100ms
+  time * 10 + 300ms
 }

@@ -1,0 +1,404 @@
+part of traces
+
+// Merging the camps gives the merged history of the logs.
+
+// Whether putting a camp in the list would change nothing that's undisputed there.
+spec fn Independence.is_camp(self, camp: [Action], logs: [List<Action>]) -> Bool {
+  opaque
+  (every start: Sequence<Action> {
+    if @is_undisputed(start.actions, logs) { @compatible(start.actions, camp) }
+  })
+    and every start: Sequence<Action> {
+      every whole: Sequence<Action> {
+        if @is_prefix(start.actions, camp)
+            and @is_undisputed(start.actions, logs)
+            and @extends_undisputed(whole.actions, logs) {
+          @is_prefix(start.actions, whole.actions)
+        }
+      }
+    }
+}
+
+spec fn Independence.are_camps(self, camps: [List<Action>], logs: [List<Action>]) -> Bool {
+  every camp in camps { @is_camp(camp, logs) }
+}
+
+spec fn Independence.begins_any(self, log: [Action], camps: [List<Action>]) -> Bool {
+  any camp in camps { @is_prefix(log, camp) }
+}
+
+spec fn Independence.are_groups(self, groups: [Group<Action>], logs: [List<Action>]) -> Bool {
+  every group in groups { @are_camps(group.camps, logs) }
+}
+
+spec fn Independence.is_grouped(self, log: [Action], groups: [Group<Action>]) -> Bool {
+  any group in groups { @begins_any(log, group.camps) }
+}
+
+proof fn Independence.undisputed_in_camp(
+  self,
+  logs: [List<Action>],
+  camp: [Action],
+  start: [Action],
+  whole: [Action],
+) {
+  require @is_camp(camp, logs), @is_undisputed(start, logs)
+  claim @compatible(start, camp)
+  claim if @is_prefix(start, camp) and @extends_undisputed(whole, logs) { @is_prefix(start, whole) }
+
+  (s, w) = (Sequence { actions: start }, Sequence { actions: whole })
+  unfold @is_camp(camp, logs)
+  prove @compatible(s.actions, camp)
+  prove if @is_prefix(s.actions, camp) and @extends_undisputed(w.actions, logs) {
+    @is_prefix(s.actions, w.actions)
+  }
+}
+
+proof fn Independence.log_is_camp(self, logs: [List<Action>], at: Int) {
+  require 0 <= at < logs.size
+  claim @is_camp(logs[at], logs)
+}
+
+// The actions of u that v has too. If they don't conflict, this is their common prefix.
+spec fn in_both<Action: Key + Copy + Owned>(u: [Action], v: [Action]) -> [Action] {
+  decreases u.size
+  claim result.size <= u.size, every x in result { u.has(x) }
+
+  x = u.first() else return []
+  if v.has(x) { [x] + in_both(u[1..], without_first(v, x)) } else { in_both(u[1..], v) }
+}
+
+proof fn Independence.in_both_is_greatest(self, u: [Action], v: [Action], rival: [Action]) {
+  require @begins_both(rival, u, v)
+  decreases u.size
+  claim if @compatible(u, v) { @is_prefix(rival, in_both(u, v)) }
+
+  if @compatible(u, v) and u.first() is some(x) {
+    @compatible_by_leader(x, u[1..], v)
+    @prefix_past_leader(rival, u, x)
+    @prefix_without(rival, v, x)
+    @in_both_is_greatest(u[1..], without_first(v, x), without_first(rival, x))
+    if v.has(x) { @prefix_past_leader(rival, in_both(u, v), x) } else { @prefix_lacks(rival, v, x) }
+  }
+}
+
+proof fn Independence.prefix_lacks(self, prefix: [Action], whole: [Action], x: Action) {
+  require @is_prefix(prefix, whole), not whole.has(x)
+  claim without_first(whole, x) == whole, without_first(prefix, x) == prefix
+
+  rest = without_each(whole, prefix)
+  @split_at_prefix(prefix, whole)
+  @same_leaders(whole, prefix + rest, x)
+  @symmetric(whole, prefix + rest)
+  @symmetric(without_first(whole, x), without_first(prefix + rest, x))
+  one_copy_fewer(whole, x, x)
+  one_copy_fewer(prefix + rest, x, x)
+  one_copy_fewer(prefix, x, x)
+}
+
+proof fn Independence.in_both_begins_both(self, u: [Action], v: [Action]) {
+  require @compatible(u, v)
+  decreases u.size
+  claim @is_prefix(in_both(u, v), u), @equivalent(v, in_both(u, v) + without_each(v, u))
+
+  if u.first() is some(x) {
+    later = without_first(v, x)
+    both = in_both(u[1..], later)
+    rest = without_each(later, u[1..])
+    @compatible_by_leader(x, u[1..], v)
+    @in_both_begins_both(u[1..], later)
+    if v.has(x) {
+      @prefix_after([x], both, u[1..])
+      @move_to_front(v, x)
+      @replace_rest(v, [x], later, both + rest)
+    } else {
+      one_copy_fewer(v, x, x)
+      @prefix_by(v, both, rest)
+      @prefix_lacks(both, v, x)
+      @prefix_of_admitted(v, x)
+      @prefix_of_prefix(both, v, [x] + v)
+      @prefix_past_leader(both, [x] + v, x)
+      @prefix_past_leader(both, u, x)
+    }
+  } else {
+    @empty_prefix(u)
+    @reflexive(v)
+  }
+}
+
+proof fn Independence.extension_past_leader(
+  self,
+  joined: [Action],
+  u: [Action],
+  v: [Action],
+  x: Action,
+) {
+  require @is_common_extension(joined, u, v), @can_lead(joined, x)
+  claim @is_common_extension(without_first(joined, x), without_first(u, x), without_first(v, x))
+  claim u.has(x) or v.has(x)
+
+  later = without_first(joined, x)
+  @extension_begins(joined, u, v, later)
+  @prefix_past_leader(u, joined, x)
+  @prefix_past_leader(v, joined, x)
+  prove every rival: Sequence<Action> {
+    if @extends_both(rival.actions, without_first(u, x), without_first(v, x)) {
+      @is_prefix(later, rival.actions)
+    }
+  } by {
+    @prefix_past_leader(u, [x] + rival.actions, x)
+    @prefix_past_leader(v, [x] + rival.actions, x)
+    @extension_begins(joined, u, v, [x] + rival.actions)
+    @prefix_without(joined, [x] + rival.actions, x)
+  }
+
+  // If neither had x, a shorter sequence would extend both.
+  if not u.has(x) and not v.has(x) {
+    one_copy_fewer(u, x, x)
+    one_copy_fewer(v, x, x)
+    one_copy_fewer(joined, x, x)
+    @split_at_prefix(joined, later)
+  }
+}
+
+proof fn Independence.in_both_past_first(self, start: [Action], u: [Action], whole: [Action]) {
+  require start.size > 0, @compatible(start, u), @is_prefix(in_both(start, u), whole)
+
+  x = start[0]
+  claim @is_prefix(in_both(start[1..], without_first(u, x)), without_first(whole, x))
+  claim if u.has(x) { @can_lead(whole, x) }
+
+  if u.has(x) {
+    @prefix_by_leader(x, in_both(start[1..], without_first(u, x)), whole)
+  } else {
+    @in_both_begins_both(start, u)
+    @prefix_by(u, in_both(start, u), without_each(u, start))
+    @prefix_lacks(in_both(start, u), u, x)
+    @prefix_without(in_both(start, u), whole, x)
+  }
+}
+
+// A prefix of a common extension is made of what it shares with each of the two.
+proof fn Independence.prefix_is_distributed(
+  self,
+  joined: [Action],
+  u: [Action],
+  v: [Action],
+  start: [Action],
+  whole: [Action],
+) {
+  require @is_common_extension(joined, u, v), @is_prefix(start, joined)
+  require @extends_both(whole, in_both(start, u), in_both(start, v))
+  decreases start.size
+  claim @is_prefix(start, whole)
+
+  @empty_prefix(whole)
+  if start.first() is some(x) {
+    @prefix_by_leader(x, start[1..], joined)
+    @extension_past_leader(joined, u, v, x)
+    @extension_begins(joined, u, v, joined)
+    @compatible_by(joined, start, u)
+    @compatible_by(joined, start, v)
+    @in_both_past_first(start, u, whole)
+    @in_both_past_first(start, v, whole)
+    @prefix_is_distributed(
+      without_first(joined, x),
+      without_first(u, x),
+      without_first(v, x),
+      start[1..],
+      without_first(whole, x),
+    )
+    @prefix_by_leader(x, start[1..], whole)
+  }
+}
+
+proof fn Independence.in_both_is_undisputed(
+  self,
+  logs: [List<Action>],
+  camp: [Action],
+  start: [Action],
+  whole: [Action],
+) {
+  require @is_camp(camp, logs), @is_undisputed(start, logs), @extends_undisputed(whole, logs)
+  claim @is_prefix(in_both(start, camp), whole)
+
+  both = in_both(start, camp)
+  @undisputed_in_camp(logs, camp, start, whole)
+  @in_both_begins_both(start, camp)
+  @prefix_by(camp, both, without_each(camp, start))
+  @prefix_is_undisputed(both, start, logs)
+  @undisputed_in_camp(logs, camp, both, whole)
+}
+
+proof fn Independence.camps_join(
+  self,
+  logs: [List<Action>],
+  joined: [Action],
+  u: [Action],
+  v: [Action],
+) {
+  require @is_camp(u, logs), @is_camp(v, logs), @is_common_extension(joined, u, v)
+  claim @is_camp(joined, logs)
+  claim every log in logs {
+    if @is_prefix(log, u) or @is_prefix(log, v) { @is_prefix(log, joined) }
+  } by {
+    @extension_begins(joined, u, v, joined)
+    @prefix_of_prefix(log, if @is_prefix(log, u) { u } else { v }, joined)
+  }
+
+  prove every start: Sequence<Action> {
+    if @is_undisputed(start.actions, logs) { @compatible(start.actions, joined) }
+  } by {
+    @undisputed_in_camp(logs, u, start.actions, [])
+    @undisputed_in_camp(logs, v, start.actions, [])
+    @combined_extends_both(start.actions, u)
+    @combined_extends_both(start.actions, v)
+    @extension_is_compatible(joined, u, v, start.actions)
+  }
+
+  prove every start: Sequence<Action> {
+    every whole: Sequence<Action> {
+      if @is_prefix(start.actions, joined)
+          and @is_undisputed(start.actions, logs)
+          and @extends_undisputed(whole.actions, logs) {
+        @is_prefix(start.actions, whole.actions)
+      }
+    }
+  } by {
+    @in_both_is_undisputed(logs, u, start.actions, whole.actions)
+    @in_both_is_undisputed(logs, v, start.actions, whole.actions)
+    @prefix_is_distributed(joined, u, v, start.actions, whole.actions)
+  }
+
+  unfold @is_camp(joined, logs)
+}
+
+proof fn Independence.camps_dispute_alike(
+  self,
+  logs: [List<Action>],
+  camps: [List<Action>],
+  start: [Action],
+) {
+  require @are_camps(camps, logs), every log in logs { @begins_any(log, camps) }
+  claim @is_undisputed(start, logs) == @is_undisputed(start, camps)
+
+  if @is_undisputed(start, logs) {
+    prove every camp in camps { @compatible(start, camp) } by {
+      @undisputed_in_camp(logs, camp, start, [])
+    }
+  } else if @is_undisputed(start, camps) {
+    prove every log in logs {
+      every camp in camps {
+        if @is_prefix(log, camp) { @compatible(start, log) }
+      }
+    } by {
+      @combined_extends_both(start, camp)
+      @prefix_is_compatible(log, camp, start)
+    }
+  }
+}
+
+proof fn Independence.camps_keep_alike(
+  self,
+  logs: [List<Action>],
+  camps: [List<Action>],
+  whole: [Action],
+) {
+  require @are_camps(camps, logs), every log in logs { @begins_any(log, camps) }
+  claim @extends_undisputed(whole, logs) == @extends_undisputed(whole, camps)
+
+  if @extends_undisputed(whole, logs) {
+    prove every camp in camps {
+      every start: Sequence<Action> {
+        if @is_prefix(start.actions, camp) and @is_undisputed(start.actions, camps) {
+          @is_prefix(start.actions, whole)
+        }
+      }
+    } by {
+      @camps_dispute_alike(logs, camps, start.actions)
+      @undisputed_in_camp(logs, camp, start.actions, whole)
+    }
+  } else if @extends_undisputed(whole, camps) {
+    prove every log in logs {
+      every start: Sequence<Action> {
+        if @is_prefix(start.actions, log) and @is_undisputed(start.actions, logs) {
+          @is_prefix(start.actions, whole)
+        }
+      }
+    } by {
+      @camps_dispute_alike(logs, camps, start.actions)
+      if camps.find_where(camp => @is_prefix(log, camp)) is some(at) {
+        @prefix_of_prefix(start.actions, log, camps[at])
+      }
+    }
+  }
+}
+
+// A log keeps just what it shares with the merged history.
+proof fn Independence.keeps_what_is_merged(
+  self,
+  logs: [List<Action>],
+  merged: [Action],
+  at: Int,
+  beginning: [Action],
+  rest: [Action],
+) {
+  require 0 <= at < logs.size, @is_undisputed(merged, logs), @extends_undisputed(merged, logs)
+
+  log = logs[at]
+
+  require beginning == in_both(merged, log), rest == without_each(log, merged)
+
+  claim @keeps(log, logs, beginning, rest), @is_prefix(beginning, merged)
+
+  @in_both_begins_both(merged, log)
+  @prefix_is_undisputed(in_both(merged, log), merged, logs)
+  prove every rival: Sequence<Action> {
+    if @is_prefix(rival.actions, log) and @is_undisputed(rival.actions, logs) {
+      @is_prefix(rival.actions, in_both(merged, log))
+    }
+  } by {
+    @in_both_is_greatest(merged, log, rival.actions)
+  }
+}
+
+proof fn Independence.merge_of_camps(
+  self,
+  logs: [List<Action>],
+  camps: [List<Action>],
+  merged: [Action],
+  of_camps: [List<Action>],
+  held_back: [List<Action>],
+) {
+  require @are_camps(camps, logs), every log in logs { @begins_any(log, camps) }
+  require @is_merge(camps, merged, of_camps), @is_undisputed(merged, camps)
+  require held_back.size == logs.size
+  require every at, log in logs { held_back[at] == without_each(log, merged) }
+  claim @is_merge(logs, merged, held_back), @is_undisputed(merged, logs)
+
+  @camps_dispute_alike(logs, camps, merged)
+  prove @extends_undisputed(merged, logs) by {
+    @merged_is_least(camps, merged, of_camps, merged)
+    @camps_keep_alike(logs, camps, merged)
+  }
+
+  chosen = Kept<Action> { beginnings: logs.map(log => in_both(merged, log)) }
+  prove every at, log in logs { @keeps(log, logs, chosen.beginnings[at], held_back[at]) } by {
+    @keeps_what_is_merged(logs, merged, at, chosen.beginnings[at], held_back[at])
+  }
+
+  prove every at, beginning in chosen.beginnings { @is_prefix(beginning, merged) } by {
+    @keeps_what_is_merged(logs, merged, at, beginning, held_back[at])
+  }
+
+  prove every rival: Sequence<Action> {
+    if @extends_all(rival.actions, chosen.beginnings) { @is_prefix(merged, rival.actions) }
+  } by {
+    @kept_cover_undisputed(logs, chosen.beginnings, held_back, rival.actions)
+    @camps_keep_alike(logs, camps, rival.actions)
+    @merged_is_least(camps, merged, of_camps, rival.actions)
+  }
+
+  prove @is_least_extension(merged, chosen.beginnings)
+  prove @merges_by_keeping(logs, chosen.beginnings, merged, held_back)
+}
