@@ -53,6 +53,17 @@ fn confirm_the_hundred(position: Size) {
   confirm_within(promised_limit, "clashes", () => digits.clashes(histories) == expected)
 }
 
+// Every read is in the first round of its held-back part, and clashes with just the write.
+fn confirm_readers(title: Str, reads_of: fn(Int) -> List<Int>) {
+  Console.print("2,000 histories with {title}, and one write")
+  store = Independence<Int, Int>.of_pairs(last_digit, [(0, 0)])
+  readers = List.filled_by(2000, h => store.trace(reads_of(h).map(n => 10 * n)))
+  histories = placed(store.trace([1]), 0, readers)
+  confirm_within(promised_limit, "clashes", () => store.clashes(histories).size == 2_002_000)
+}
+
 fn main() {
   for position in [0, 50, 100] { confirm_the_hundred(position) }
+  confirm_readers("the same 1,000 reads", _ => numbers_below(1000))
+  confirm_readers("1,000 reads of their own", h => numbers_below(1000).map(n => 1000 * h + n))
 }

@@ -3,8 +3,9 @@
 import traces { Independence }
 import ./support/limits { confirm_within, few_times }
 
-const replicas = 100
-const size = 3000
+data Scale { replicas: Size, size: Size }
+
+const scales = [Scale { replicas: 100, size: 2000 }, Scale { replicas: 10_000, size: 20 }]
 
 // An action's kind is its last digit. Reads swap with each other too, and a barrier with nothing.
 const reading = 9
@@ -23,18 +24,19 @@ type Agreement =
   | each_further_behind
   | each_further_ahead
   | each_ahead_in_one_kind
-  | each_with_its_own_reads
+  | each_with_another_read
   | short_until_the_last
 
-fn Agreement.log(self, replica: Int) -> List<Int> {
+fn Agreement.log(self, replica: Int, scale: Scale) -> List<Int> {
+  Scale { replicas, size } = scale
   match self {
-    :nearly_level => numbers(0, size - replica)
+    :nearly_level => numbers(0, size - replica % 5)
     :each_further_behind => numbers(0, size * (replicas - replica) / replicas)
     :each_further_ahead => numbers(0, size * (replica + 1) / replicas)
     :each_ahead_in_one_kind => numbers(0, size).filter(n => n < size / 2 or n % 10 == replica % 10)
-    :each_with_its_own_reads =>
-      numbers(0, size) + numbers(size + 10 * replica, 10).map(n => 10 * n + reading)
-    :short_until_the_last => numbers(0, if replica == replicas - 1 { 50 * size } else { size / 3 })
+    :each_with_another_read => numbers(0, size) + [10 * (size + replica % size) + reading]
+    :short_until_the_last =>
+      numbers(0, if replica == replicas - 1 { replicas * size / 2 } else { size / 3 })
   }
 }
 
@@ -50,21 +52,24 @@ type Oddity =
 // No history that agrees has an action as large as this.
 const unknown = 1_000_000
 
-table Oddity.log(self) -> List<Int> {
-  :empty                  => []
-  :behind                 => numbers(0, size / 4)
-  :one_conflicting_action => [unknown]
-  :one_barrier            => [barrier]
-  :conflicting_late       => numbers(0, size / 2) + [unknown]
-  :conflicting_throughout => numbers(unknown, size)
-  :long_and_conflicting   => numbers(unknown, 50 * size).map(n => 10 * n)
+fn Oddity.log(self, scale: Scale) -> List<Int> {
+  Scale { replicas, size } = scale
+  match self {
+    :empty => []
+    :behind => numbers(0, size / 4)
+    :one_conflicting_action => [unknown]
+    :one_barrier => [barrier]
+    :conflicting_late => numbers(0, size / 2) + [unknown]
+    :conflicting_throughout => numbers(unknown, size)
+    :long_and_conflicting => numbers(unknown, replicas * size / 2).map(n => 10 * n)
+  }
 }
 
-fn confirm_list(agreement: Agreement, oddity: Oddity, position: Size) {
-  Console.print("{agreement}, with one that's {oddity} at {position}")
+fn confirm_list(agreement: Agreement, oddity: Oddity, position: Size, scale: Scale) {
+  Console.print("{scale.replicas} {agreement}, with one that's {oddity} at {position}")
   independence = Independence<Int, Int>.of_rule(last_digit, are_independent)
-  var logs = List.filled_by(replicas, replica => agreement.log(replica))
-  logs.insert(position, oddity.log())
+  var logs = List.filled_by(scale.replicas, replica => agreement.log(replica, scale))
+  logs.insert(position, oddity.log(scale))
   histories = logs.map(log => independence.trace(log))
   is_calm = oddity is :empty | :behind
 
@@ -79,7 +84,11 @@ fn confirm_list(agreement: Agreement, oddity: Oddity, position: Size) {
 fn main() {
   for agreement in Agreement.all {
     for oddity in Oddity.all {
-      for position in [0, replicas / 2, replicas] { confirm_list(agreement, oddity, position) }
+      for scale in scales {
+        for position in [0, scale.replicas / 2, scale.replicas] {
+          confirm_list(agreement, oddity, position, scale)
+        }
+      }
     }
   }
 }
