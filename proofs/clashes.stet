@@ -12,6 +12,78 @@ spec fn Independence.outlined_obstacle(self, part: Outline<Action, Kind>, x: Act
   if part.leaders.has(x) { none } else { @first_dependent(part.firsts, x) }
 }
 
+spec fn Independence.outlined_entries(
+  self,
+  parts: [Outline<Action, Kind>],
+  position: Int,
+  action: Action,
+) -> [Entry<Action>] {
+  last = parts.last() else return []
+  earlier = @outlined_entries(parts[..parts.size - 1], position, action)
+  other_action = @outlined_obstacle(last, action) else return earlier
+  earlier + [Entry { position, action, other_position: parts.size - 1, other_action }]
+}
+
+proof fn Independence.outlined_entries_are_entries(
+  self,
+  outlines: [Outline<Action, Kind>],
+  parts: [List<List<Action>>],
+  position: Int,
+  x: Action,
+) {
+  require outlines.size == parts.size
+  require every at, rounds in parts { @outlined_obstacle(outlines[at], x) == @obstacle(rounds, x) }
+  claim @outlined_entries(outlines, position, x) == @entries_of_action(parts, position, x)
+
+  if parts.size > 0 {
+    @outlined_entries_are_entries(outlines[..parts.size - 1], parts[..parts.size - 1], position, x)
+  }
+}
+
+spec fn as_entries_of<Action: Key + Copy + Owned>(
+  found: [Obstacle<Action>],
+  position: Int,
+  action: Action,
+) -> [Entry<Action>] {
+  found.map(other => Entry {
+    position,
+    action,
+    other_position: other.position,
+    other_action: other.action,
+  })
+}
+
+// The obstacles in the parts that don't start with x.
+spec fn sifted<Action: Key + Copy + Owned, Kind: Key + Copy + Owned>(
+  found: [Obstacle<Action>],
+  parts: [Outline<Action, Kind>],
+  x: Action,
+) -> [Obstacle<Action>] {
+  found.filter(other => other.position < parts.size and not parts[other.position].leaders.has(x))
+}
+
+spec fn Independence.are_of_action(
+  self,
+  parts: [Outline<Action, Kind>],
+  x: Action,
+  found: [Obstacle<Action>],
+) -> Bool {
+  every position: Size {
+    as_entries_of(found, position, x) == @outlined_entries(parts, position, x)
+  }
+}
+
+spec fn Independence.are_of_kind(
+  self,
+  parts: [Outline<Action, Kind>],
+  kind: Kind,
+  found: [Obstacle<Action>],
+) -> Bool {
+  (every other in found { other.position < parts.size }) and every x: Action {
+    if @kind(x) == some(kind) { @are_of_action(parts, x, sifted(found, parts, x)) }
+  }
+}
+
 proof fn Independence.first_round_passes(self, earlier: [Action], x: Action) {
   claim (@round_after(earlier, @kind(x)) == 0) == @can_pass(earlier, x)
 

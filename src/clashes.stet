@@ -50,7 +50,7 @@ pub fn Independence.clashes_by<Action: Key + Copy + Owned, Kind: Key + Copy + Ow
 fn Independence.clashes_among(self, parts: [List<List<Action>>]) -> List<Clash<Action>> {
   claim as_entries(result) == @entries(parts, parts.size)
 
-  outlines = parts.map(rounds => @outline(rounds))
+  var obstacles = Obstacles { independence: self, outlines: parts.map(rounds => @outline(rounds)) }
   var clashes = List<Clash<Action>>()
   for position, rounds in parts {
     invariant as_entries(clashes) == @entries(parts, position)
@@ -62,12 +62,19 @@ fn Independence.clashes_among(self, parts: [List<List<Action>>]) -> List<Clash<A
         == of_earlier_parts + @entries_of_actions(parts, position, actions[..at])
 
       spec of_earlier_actions = as_entries(clashes)
-      for other_position, other in outlines {
+      proof @outlined_entries_are_entries(obstacles.outlines, parts, position, action)
+      found = obstacles.of_action(action)
+      prove as_entries_of(found, position, action) == @entries_of_action(parts, position, action)
+      for n, other in found {
         invariant as_entries(clashes)
-          == of_earlier_actions + @entries_of_action(parts[..other_position], position, action)
+          == of_earlier_actions + as_entries_of(found[..n], position, action)
 
-        other_action = @first_obstacle(other, action) else continue
-        clashes.push(Clash { position, action, other_position, other_action })
+        clashes.push(Clash {
+          position,
+          action,
+          other_position: other.position,
+          other_action: other.action,
+        })
       }
     }
   }
@@ -119,11 +126,57 @@ fn Independence.outline(self, rounds: [List<Action>]) -> Outline<Action, Kind> {
   Outline { leaders: Set.of(leaders(rounds)), firsts }
 }
 
-// A part's first action that this one can't swap with, unless the part starts with this one.
-fn Independence.first_obstacle(self, part: Outline<Action, Kind>, action: Action) -> Action? {
-  claim result == @outlined_obstacle(part, action)
+// The first action of the part at a position that some other action can't swap with.
+data Obstacle<Action: Key + Copy + Owned> { position: Size, action: Action }
 
-  if part.leaders.has(action) { return none }
-  kind = @kind_of(action)
-  part.firsts.first_where(first => not @are_independent(first.kind, kind))?.action
+// Many parts may start with one action, and one part with many actions of a kind. So the parts are
+// only searched once for each kind, and what's found is only sifted once for each action.
+type Obstacles<Action: Key + Copy + Owned, Kind: Key + Copy + Owned> {
+  independence: Independence<Action, Kind>,
+  outlines: List<Outline<Action, Kind>>,
+  by_kind: Map<Kind, List<Obstacle<Action>>> = Map(),
+  by_action: Map<Action, List<Obstacle<Action>>> = Map(),
+}
+  claim every kind, found in @by_kind { @independence.are_of_kind(@outlines, kind, found) }
+  claim every action, found in @by_action { @independence.are_of_action(@outlines, action, found) }
+
+// A part that starts with the action is no obstacle to it.
+fn Obstacles.of_action(edit self, action: Action) -> List<Obstacle<Action>> {
+  claim @independence.are_of_action(@outlines, action, result)
+  claim identical(@independence, old @independence), identical(@outlines, old @outlines)
+
+  if @by_action.get(action) is some(known) { return known }
+  kind = @independence.kind_of(action)
+  if not @by_kind.has(kind) { @by_kind[kind] = @independence.obstacles_to(kind, @outlines) }
+  of_kind = @by_kind[kind]
+  found = of_kind.filter(other => not @outlines[other.position].leaders.has(action))
+
+  // If at most one part was left out, sifting again is as quick as copying.
+  if found.size + 1 < of_kind.size { @by_action[action] = found }
+  found
+}
+
+fn Independence.obstacles_to(
+  self,
+  kind: Kind,
+  parts: [Outline<Action, Kind>],
+) -> List<Obstacle<Action>> {
+  claim @are_of_kind(parts, kind, result)
+
+  var found = List<Obstacle<Action>>()
+  for position, part in parts {
+    invariant every other in found { other.position < position }
+    invariant every x: Action {
+      every n: Size {
+        if @kind(x) == some(kind) {
+          as_entries_of(sifted(found, parts, x), n, x) == @outlined_entries(parts[..position], n, x)
+        }
+      }
+    }
+
+    first = part.firsts.first_where(other => not @are_independent(other.kind, kind)) else continue
+    found.push(Obstacle { position, action: first.action })
+  }
+
+  found
 }

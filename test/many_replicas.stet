@@ -62,8 +62,18 @@ fn confirm_readers(title: Str, reads_of: fn(Int) -> List<Int>) {
   confirm_within(promised_limit, "clashes", () => store.clashes(histories).size == 2_002_000)
 }
 
+fn confirm_long_against_short() {
+  Console.print("10,000 short histories, and a million actions that conflict with them")
+  digits = Independence<Int, Int>.of_rule(last_digit, are_different)
+  short = List.filled(10_000, digits.trace([10]))
+  histories = placed(digits.trace(numbers_below(1_000_000)), 0, short)
+  confirm_within(promised_limit, "merge", () => digits.merge(histories).merged.size() == 900_000)
+  confirm_within(promised_limit, "clashes", () => digits.clashes(histories).size == 20_000)
+}
+
 fn main() {
   for position in [0, 50, 100] { confirm_the_hundred(position) }
+  confirm_long_against_short()
   confirm_readers("the same 1,000 reads", _ => numbers_below(1000))
   confirm_readers("1,000 reads of their own", h => numbers_below(1000).map(n => 1000 * h + n))
 }

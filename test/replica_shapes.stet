@@ -52,8 +52,7 @@ type Oddity =
 // No history that agrees has an action as large as this.
 const unknown = 1_000_000
 
-fn Oddity.log(self, scale: Scale) -> List<Int> {
-  Scale { replicas, size } = scale
+fn Oddity.log(self, size: Size) -> List<Int> {
   match self {
     :empty => []
     :behind => numbers(0, size / 4)
@@ -61,7 +60,7 @@ fn Oddity.log(self, scale: Scale) -> List<Int> {
     :one_barrier => [barrier]
     :conflicting_late => numbers(0, size / 2) + [unknown]
     :conflicting_throughout => numbers(unknown, size)
-    :long_and_conflicting => numbers(unknown, replicas * size / 2).map(n => 10 * n)
+    :long_and_conflicting => numbers(unknown, 50 * size).map(n => 10 * n)
   }
 }
 
@@ -69,7 +68,7 @@ fn confirm_list(agreement: Agreement, oddity: Oddity, position: Size, scale: Sca
   Console.print("{scale.replicas} {agreement}, with one that's {oddity} at {position}")
   independence = Independence<Int, Int>.of_rule(last_digit, are_independent)
   var logs = List.filled_by(scale.replicas, replica => agreement.log(replica, scale))
-  logs.insert(position, oddity.log(scale))
+  logs.insert(position, oddity.log(scale.size))
   histories = logs.map(log => independence.trace(log))
   is_calm = oddity is :empty | :behind
 
