@@ -1,4 +1,5 @@
 // When two declarations are the same, and what that means for their traces.
+import random
 import runtime
 import sim
 import tasks
@@ -191,4 +192,100 @@ test "declarations that store NaNs have to agree between any two histories of a 
   first = Declaration.of_rule(itself, are_far([0.0, 5.0, nan], _, _))
   second = Declaration.of_rule(itself, are_far([0.0, 0.0, nan], _, _))
   expect_list_refused(first, [first.trace([]), second.trace([0]), second.trace([1])])
+}
+
+// Where a declaration stores its NaN, and what its functions say of three actions and three kinds.
+type Small = Int where 0 <= it < 3
+
+type Layout =
+  | in_rule
+  | in_rule_with_other_kinds
+  | in_rule_with_table
+  | in_both
+  | in_kind_of
+  | in_kind_of_with_other_rule
+  | in_kind_of_pairs
+
+data Recipe { layout: Layout, kinds: [Small; 3], dependent: (Small, Small) }
+
+fn kind_in(kinds: [Small; 3], _unused: F64, action: Int) -> Int { kinds[action] }
+
+fn is_not(dependent: (Small, Small), _unused: F64, a: Int, b: Int) -> Bool {
+  a != dependent.0 or b != dependent.1
+}
+
+fn are_different(a: Int, b: Int) -> Bool { a != b }
+
+fn are_neighbors(a: Int, b: Int) -> Bool { (a - b).abs() == 1 }
+
+fn Recipe.kind_of(self) -> fn(Int) -> Int {
+  match @layout {
+    :in_rule => itself
+    :in_rule_with_other_kinds => parity
+    :in_rule_with_table => kind_in(@kinds, 0.0, _)
+    else => kind_in(@kinds, nan, _)
+  }
+}
+
+fn parity(action: Int) -> Int { action % 2 }
+
+fn Recipe.declaration(self) -> Declaration {
+  match @layout {
+    :in_kind_of => Declaration.of_rule(@kind_of(), are_different)
+    :in_kind_of_with_other_rule => Declaration.of_rule(@kind_of(), are_neighbors)
+    :in_kind_of_pairs => Declaration.of_pairs(@kind_of(), [(@dependent.0, @dependent.1)])
+    else => Declaration.of_rule(@kind_of(), is_not(@dependent, nan, _, _))
+  }
+}
+
+fn Recipe.treats_alike(self, other: Recipe, actions: [Int]) -> Bool {
+  (our_kind, their_kind) = (@kind_of(), other.kind_of())
+  (ours, theirs) = (@declaration(), other.declaration())
+  actions.all(a => {
+    our_kind(a) == their_kind(a) and actions.all(b => ours.can_swap(a, b) == theirs.can_swap(a, b))
+  })
+}
+
+// Unrelated declarations would nearly always be refused, so this changes at most one part.
+fn Recipe.varied(self, edit rng: random.Rng) -> Recipe {
+  var varied = self
+  match rng.below(5) {
+    0 => varied.layout = Layout.all[rng.below(Layout.all.size)]
+    1 => varied.kinds[rng.below(3)] = Small(rng.below(3))
+    2 => varied.dependent = (Small(rng.below(3)), Small(rng.below(3)))
+    else => {}
+  }
+
+  varied
+}
+
+test "declarations that store NaNs mix just if they treat each two histories alike" {
+  var rng = random.new(u64(each(0..300)))
+  ours = Recipe { layout: each(Layout.all), kinds: [0, 1, 2], dependent: (0, 1) }
+  recipes = List.filled_by(rng.between(1, 4), _ => ours.varied(edit rng))
+  logs = recipes.map(_ => List.filled_by(rng.below(3), _ => rng.below(3)))
+  histories = List.filled_by(logs.size, at => recipes[at].declaration().trace(logs[at]))
+
+  var is_accepted = true
+  for at, recipe in recipes {
+    expect (ours.declaration().trace(logs[at]) == histories[at])
+      == ours.treats_alike(recipe, logs[at])
+    if logs.any(other => not ours.treats_alike(recipe, logs[at] + other)) { is_accepted = false }
+  }
+
+  if is_accepted {
+    expect ours.declaration().settle(histories).rejected.size == logs.size
+  } else {
+    expect_list_refused(ours.declaration(), histories)
+  }
+}
+
+fn sign_of(zero: F64, _action: Int) -> Int {
+  if 1.0 / zero > 0.0 { 1 } else { -1 }
+}
+
+test "beside a NaN, even 0.0 and -0.0 have to give the same kinds" {
+  first = Declaration.of_rule(sign_of(0.0, _), are_apart(_, _, nan))
+  second = Declaration.of_rule(sign_of(-0.0, _), are_apart(_, _, nan))
+  expect_refused(first.trace([0]), second.trace([0]))
 }
