@@ -1,6 +1,10 @@
 # Notes
 
 ## Open questions
+- May two declarations that store NaNs be checked less strictly? Traces of one such declaration should cost only a few times more, and mixing two should be refused just as it is. Both can't always hold, because Stet can't tell one such declaration from two, except by calling their functions. For now the refusals win, so rule 17 has these exceptions. Trusting any two that have the same functions would remove them all, but would miss a mix-up.
+  - A rule that stores anything is asked about each two kinds, for each history. That takes seconds a history with 10,000 kinds.
+  - A `kind_of` that stores anything is asked about each different action in the whole list, for each history.
+  - `concat` goes through both traces, so only `push` adds to a long one in constant time.
 - In what order should `translate` put two actions that had no order, if their translations can't swap? The ticket doesn't say, and rule 7 forbids using the order that the trace was made from. For now the one in the earlier round goes first, and within a round the one whose translation sorts first. So translations with no `<` need a sort key, which the ticket doesn't mention. The alternative is to refuse all such traces.
 
 ## Rules that must always hold
@@ -19,6 +23,8 @@
 13. A translated trace has exactly one translation for each action of the original, and nothing else.
 14. Two actions that couldn't swap, and whose translations can't either, keep their order.
 15. Translating each action to itself, under the trace's own declaration, gives an equal trace.
+16. Where all the histories agree, or all but one, merging and listing the clashes take a few times as long as settling, wherever the odd one stands.
+17. For traces of one declaration, a call takes a few times as long with a NaN in it as without, at most.
 
 ## Other rules
 - Two declarations are the same if they have the same `kind_of`, and the same pairs in any order or the same rule with equal stored arguments. A rule never equals a list of pairs, even if they agree on every kind.

@@ -8,7 +8,7 @@ pub module
 must only panic explicitly
 
 part src/independence, src/meaning, src/overlap, src/pairs, src/remainder, src/rounds
-part src/split, src/replicas, src/camps, src/clashes, src/translate
+part src/mixing, src/split, src/replicas, src/camps, src/clashes, src/translate
 part proofs/swaps, proofs/leading, proofs/remainder, proofs/overlap
 part proofs/prefixes, proofs/extensions, proofs/rounds, proofs/canonical, proofs/ties
 part proofs/conflicts, proofs/split, proofs/merge, proofs/merge_laws, proofs/settle_laws
@@ -211,36 +211,4 @@ pub fn Trace.actions_by<Action: Key + Copy + Owned, Kind: Key + Copy + Owned, So
 
   proof @independence.rounds_replay(@sequence, rounds)
   rounds.flat_map(round => round)
-}
-
-// A declaration that stores a NaN isn't `==` to any, even itself. So two of those are compared by
-// what they say about the actions at hand.
-fn Trace.has_same_independence(self, other: Trace<Action, Kind>) -> Bool {
-  spec ours = @independence
-  spec theirs = other.independence
-  spec actions = @sequence + other.sequence
-
-  // One declaration is never taken for two.
-  claim if identical(ours, theirs) or ours == theirs { result }
-
-  // Two are only taken for one if both store a NaN, and they let the same actions swap.
-  claim if result and ours != theirs {
-    ours != ours and theirs != theirs and every a in actions {
-      every b in actions { ours.independent(a, b) == theirs.independent(a, b) }
-    }
-  }
-
-  if @independence == other.independence { return true }
-  @independence.stores_nan()
-    and other.independence.stores_nan()
-    and @independence.agrees_with(other.independence, @sequence + other.sequence)
-}
-
-// Traces of different declarations have no right answer when they're combined. This isn't a
-// `require`, since importers would be warned at each call that its test runs a loop. Each caller
-// claims that it only returns if the declarations are the same.
-fn Trace.check_same_independence(self, other: Trace<Action, Kind>) {
-  if not @has_same_independence(other) {
-    panic("these traces were made from different declarations of independence")
-  }
 }

@@ -13,7 +13,14 @@ Independence is Equal
 data Functions<Action: Key + Copy + Owned, Kind: Key + Copy + Owned> {
   kind_of: fn(Action) -> Kind,
   rule: fn(Kind, Kind) -> Bool,
+  // A function is exact if any that's `==` to it surely gives the same answers. That isn't so of
+  // every function, since one may tell 0.0 from -0.0, or go by the order of a Map.
+  is_kind_of_exact: Bool,
+  is_rule_exact: Bool,
 }
+
+// A function is shown with "…" for each argument that it stores.
+fn stores_nothing(shown: Str) -> Bool { not shown.contains("…") }
 
 // Declares that the kinds in each pair are independent, in either order, and that no others are.
 // To let two actions of one kind swap, pair that kind with itself.
@@ -30,8 +37,10 @@ pub fn Independence.of_pairs(
     }
   }
 
+  rule = is_listed(Pairs.of(pairs), _, _)
+  is_kind_of_exact = stores_nothing("{kind_of}")
   Independence {
-    functions: Frozen.of(Functions { kind_of, rule: is_listed(Pairs.of(pairs), _, _) }),
+    functions: Frozen.of(Functions { kind_of, rule, is_kind_of_exact, is_rule_exact: true }),
   }
 }
 
@@ -52,7 +61,10 @@ pub fn Independence.of_rule(
     }
   }
 
-  Independence { functions: Frozen.of(Functions { kind_of, rule }) }
+  (is_kind_of_exact, is_rule_exact) = (stores_nothing("{kind_of}"), stores_nothing("{rule}"))
+  Independence {
+    functions: Frozen.of(Functions { kind_of, rule, is_kind_of_exact, is_rule_exact }),
+  }
 }
 
 // Pass this as `kind_of` when each action is a kind of its own.
@@ -72,15 +84,6 @@ fn Independence.can_all_swap(self, left: [Action], right: [Action]) -> Bool {
   left_kinds = Set.of(@kinds_of(left))
   right_kinds = Set.of(@kinds_of(right))
   left_kinds.all(a => right_kinds.all(b => @are_independent(a, b)))
-}
-
-fn Independence.stores_nan(self) -> Bool { self != self }
-
-// Whether two declarations give these actions the same kinds, and let the same ones swap.
-fn Independence.agrees_with(self, other: Independence<Action, Kind>, actions: [Action]) -> Bool {
-  if actions.any(action => @kind_of(action) != other.kind_of(action)) { return false }
-  kinds = Set.of(@kinds_of(actions))
-  kinds.all(a => kinds.all(b => @are_independent(a, b) == other.are_independent(a, b)))
 }
 
 fn Independence.kind_of(self, action: Action) -> Kind { @functions.kind_of(action) }

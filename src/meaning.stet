@@ -375,8 +375,29 @@ spec fn Independence.swaps_alike(
   other: Independence<Action, Kind>,
   actions: [Action],
 ) -> Bool {
-  every a in actions {
+  not @shared_functions_agree(other) or every a in actions {
     every b in actions { @independent(a, b) == other.independent(a, b) }
+  }
+}
+
+// This always holds, since a shared function has the same name, and stores nothing or equal pairs.
+// But a proof can't see into a stored function, so the claims take it as given.
+spec fn Independence.shared_functions_agree(self, other: Independence<Action, Kind>) -> Bool {
+  (not @shares_kind_of(other) or every x: Action { @kind(x) == other.kind(x) })
+    and (not @shares_rule(other) or every a: Kind {
+      every b: Kind { @independent_kinds(a, b) == other.independent_kinds(a, b) }
+    })
+}
+
+spec fn Independence.rules_alike(
+  self,
+  other: Independence<Action, Kind>,
+  actions: [Action],
+) -> Bool {
+  every a in actions {
+    every b in actions {
+      @independent(a, b) == other.independent_kinds(@kind(a), @kind(b))
+    }
   }
 }
 

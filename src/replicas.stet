@@ -150,24 +150,3 @@ pub fn Independence.settle(self, histories: [Trace<Action, Kind>]) -> Settlement
 
   Settlement { settled: @trace(settled), rejected }
 }
-
-// Panics unless each history was made from this declaration.
-fn Independence.check_declares_all(self, histories: [Trace<Action, Kind>]) {
-  claim @declares_all(histories)
-
-  for history in histories { @check_declares(history, histories) }
-}
-
-// If a NaN stops `==` from showing that two declarations are the same, they have to agree wherever
-// the history meets another.
-fn Independence.check_declares(self, history: Trace<Action, Kind>, others: [Trace<Action, Kind>]) {
-  require not others.is_empty()
-  claim @declares(history, others)
-
-  if self == history.independence { return }
-  for at, other in others {
-    invariant at == 0 or @declares(history, others[..at])
-
-    @trace(other.sequence).check_same_independence(history)
-  }
-}

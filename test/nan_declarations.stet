@@ -65,12 +65,16 @@ fn are_different(a: Int, b: Int) -> Bool { a != b }
 
 fn differ_with(_unused: F64, a: Int, b: Int) -> Bool { a != b }
 
+fn different_pairs(kinds: Int) -> List<(Int, Int)> {
+  List.filled_by(kinds * kinds, n => (n / kinds, n % kinds)).filter(((a, b)) => a < b)
+}
+
 fn Place.declaration(self, stored: F64) -> Independence<Int, Int> {
   match self {
     :in_table => Independence.of_rule(kind_of, are_far(distances_with(stored, 100), _, _))
     :in_rule => Independence.of_rule(kind_of, differ_with(stored, _, _))
     :in_kind_of => Independence.of_rule(kind_with(stored, _), are_different)
-    :in_kind_of_pairs => Independence.of_pairs(kind_with(stored, _), [(0, 1)])
+    :in_kind_of_pairs => Independence.of_pairs(kind_with(stored, _), different_pairs(50))
   }
 }
 
@@ -117,8 +121,10 @@ fn Call.make(self, histories: [Trace<Int, Int>]) -> Int? {
 }
 
 fn confirm_each_call(place: Place, shape: Shape) {
-  // A rule that stores a NaN has to be asked about each two kinds, as README.md says.
+  // To notice a mix-up, each history's rule that stores a NaN has to be asked about each two kinds,
+  // and such a `kind_of` about every history's actions. See the open question in NOTES.md.
   if shape is :of_many_kinds and place is :in_table | :in_rule { return }
+  if shape is :all_in_conflict and place is :in_kind_of | :in_kind_of_pairs { return }
 
   Console.print("Histories that are {shape}, with 0.0 and then a NaN {place}")
   (plain, odd) = (place.declaration(0.0), place.declaration(nan))
