@@ -15,6 +15,18 @@ spec fn kept<Action: Key + Copy + Owned>(
 
 spec fn Remainder.remaining(self) -> [Action] { kept(@sequence, @is_removed, @sequence.size) }
 
+proof fn kept_after_push<Action: Key + Copy + Owned>(
+  sequence: [Action],
+  is_removed: [Bool],
+  x: Action,
+  end: Int,
+) {
+  require 0 <= end <= sequence.size, is_removed.size == sequence.size
+  claim kept(sequence + [x], is_removed + [false], end) == kept(sequence, is_removed, end)
+
+  if end > 0 { kept_after_push(sequence, is_removed, x, end - 1) }
+}
+
 // Whether `at` is the first position of x that hasn't been removed, or the end if there's none.
 spec fn is_first_kept<Action: Key + Copy + Owned>(
   sequence: [Action],

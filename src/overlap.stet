@@ -20,7 +20,8 @@ fn Independence.overlap(self, left: [Action], right: [Action]) -> Overlap<Action
   claim @is_overlap(left, right, result)
 
   var shared = List<Action>(), left_rest = List<Action>(), kinds_left_behind = Set<Kind>()
-  var remainder = Remainder.new(self, right)
+  var remainder = Remainder { independence: self }
+  remainder.extend(right)
   proof {
     @reflexive([])
     @reflexive(right)
@@ -59,7 +60,7 @@ fn Independence.overlap(self, left: [Action], right: [Action]) -> Overlap<Action
     }
   }
 
-  Overlap { shared, left_rest, right_rest: remainder.actions() }
+  Overlap { shared, left_rest, right_rest: remainder.actions(right) }
 }
 
 // Returns what follows `left` in its common extension with `right`, or none if they conflict.

@@ -4,26 +4,31 @@ part of traces
 // front for each would take quadratic time, so the search for each kind resumes where it stopped.
 type Remainder<Action: Key + Copy + Owned, Kind: Key + Copy + Owned> {
   independence: Independence<Action, Kind>,
-  sequence: [Action],
-  kinds: List<Kind>,
-  is_removed: List<Bool>,
-  // These link the remaining copies of each action in order. A chain ends at the sequence's size.
-  first_copy: Map<Action, Size>,
-  next_copy: List<Size>,
+  // The caller keeps the actions themselves.
+  sequence: ProofOnly<List<Action>> = proof_only([]),
+  kinds: List<Kind> = [],
+  is_removed: List<Bool> = [],
+  // Each copy of an action links to the next. The last links back to the first that remains, or to
+  // the position after itself if none does.
+  last_copy: Map<Action, Size> = Map(),
+  next_copy: List<Size> = [],
   // Everything before this position has been removed.
-  start: Size,
+  start: Size = 0,
   // All that remains before a kind's position here is independent of that kind.
-  searched: Map<Kind, Size>,
+  searched: Map<Kind, Size> = Map(),
 }
   claim @kinds.size == @sequence.size, @is_removed.size == @sequence.size
   claim @next_copy.size == @sequence.size
   claim every at, action in @sequence { @independence.kind(action) == some(@kinds[at]) }
-  claim every at, next in @next_copy { is_next_copy(@sequence, at, next) }
-  claim every action, at in @first_copy {
-    at == @sequence.size or (at < @sequence.size and @sequence[at] == action)
+  claim every action, last in @last_copy {
+    @sequence.get(last) == some(action)
+      and (@next_copy[last] > last or @sequence[@next_copy[last]] == action)
   }
   claim every at, action in @sequence {
-    @first_copy.get(action) is some(first) and @is_removed[at] == (at < first)
+    @last_copy.get(action) is some(last)
+      and at <= last < @sequence.size
+      and @is_removed[at] == (at < @next_copy[last])
+      and (at == last or is_next_copy(@sequence, at, @next_copy[at]))
   }
   claim @start <= @sequence.size and every at in 0..@start { @is_removed[at] }
   claim every kind, end in @searched {
@@ -33,40 +38,42 @@ type Remainder<Action: Key + Copy + Owned, Kind: Key + Copy + Owned> {
   }
 
 spec fn is_next_copy<Action: Key + Copy + Owned>(sequence: [Action], at: Int, next: Int) -> Bool {
-  0 <= at < next <= sequence.size
-    and (next == sequence.size or sequence[next] == sequence[at])
+  0 <= at < next < sequence.size
+    and sequence[next] == sequence[at]
     and every between in at + 1..next { sequence[between] != sequence[at] }
 }
 
-fn Remainder.new(
-  independence: Independence<Action, Kind>,
-  sequence: [Action],
-) -> Remainder<Action, Kind> {
-  claim result.remaining() == sequence, identical(result.independence, independence)
+fn Remainder.extend(edit self, actions: [Action]) {
+  claim @sequence == old @sequence + actions, @remaining() == (old self).remaining() + actions
+  claim identical(@independence, old @independence)
 
-  var first_copy = Map<Action, Size>()
-  var next_copy: List<Size> = List.filled(sequence.size, sequence.size)
-  for at, action in reverse sequence {
-    invariant every i in at..sequence.size { is_next_copy(sequence, i, next_copy[i]) }
-    invariant every x, first in first_copy { at <= first < sequence.size and sequence[first] == x }
-    invariant every i in at..sequence.size {
-      first_copy.get(sequence[i]) is some(first) and first <= i
-    }
+  @kinds.reserve(actions.size)
+  @is_removed.reserve(actions.size)
+  @last_copy.reserve(actions.size)
+  @next_copy.reserve(actions.size)
+  for at, action in actions {
+    invariant @sequence == old @sequence + actions[..at],
+      identical(@independence, old @independence)
+    invariant @remaining() == (old self).remaining() + actions[..at]
 
-    next_copy[at] = first_copy.get(action) else sequence.size
-    first_copy[action] = at
+    @push(action)
   }
+}
 
-  Remainder {
-    independence,
-    sequence,
-    kinds: independence.kinds_of(sequence),
-    is_removed: List.filled(sequence.size, false),
-    first_copy,
-    next_copy,
-    start: 0,
-    searched: Map(),
-  }
+fn Remainder.push(edit self, action: Action) {
+  claim @sequence == old @sequence + [action], @remaining() == (old self).remaining() + [action]
+  claim identical(@independence, old @independence)
+
+  at = @kinds.size
+  proof kept_after_push(@sequence, @is_removed, action, at)
+  @kinds.push(@independence.kind_of(action))
+  @sequence = proof_only(@sequence + [action])
+  @is_removed.push(false)
+  @next_copy.push(at)
+
+  last = replace(edit @last_copy.get_or_insert(action, at), at)
+  first = replace(edit @next_copy[last], at)
+  if first <= last { @next_copy[at] = first }
 }
 
 // Removes an action if swaps can bring it to the front, and says whether they can.
@@ -75,22 +82,24 @@ fn Remainder.remove_leading(edit self, action: Action) -> Bool {
 
   claim result == @independence.can_lead(before, action)
   claim @remaining() == if result { without_first(before, action) } else { before }
-  claim identical(@independence, old @independence)
+  claim identical(@independence, old @independence), @sequence == old @sequence
 
-  at = @first_copy.get(action) else @sequence.size
-  proof @independence.leads_kept(@sequence, @is_removed, action, at, @sequence.size)
-  if at == @sequence.size or not @search_up_to(at) { return false }
+  end = @kinds.size
+  last = @last_copy.get(action) else end
+  at = if last < end and @next_copy[last] <= last { @next_copy[last] } else { end }
+  proof @independence.leads_kept(@sequence, @is_removed, action, at, end)
+  if at == end or not @search_up_to(at) { return false }
 
-  proof remove_kept(@sequence, @is_removed, action, at, @sequence.size)
+  proof remove_kept(@sequence, @is_removed, action, at, end)
   @is_removed[at] = true
-  @first_copy[action] = @next_copy[at]
-  while @start < @sequence.size and @is_removed[@start] { @start += 1 }
+  @next_copy[last] = if at == last { last + 1 } else { @next_copy[at] }
+  while @start < end and @is_removed[@start] { @start += 1 }
   true
 }
 
 // Returns whether the action at a position is independent of all that remains before it.
 fn Remainder.search_up_to(edit self, at: Size) -> Bool {
-  require at < @sequence.size
+  require at < @kinds.size
   claim result == @independence.can_pass(kept(@sequence, @is_removed, at), @sequence[at])
   claim @sequence == old @sequence, @is_removed == old @is_removed
 
@@ -106,11 +115,12 @@ fn Remainder.search_up_to(edit self, at: Size) -> Bool {
   reached >= at
 }
 
-fn Remainder.actions(self) -> List<Action> {
+fn Remainder.actions(self, sequence: [Action]) -> List<Action> {
+  proved require sequence == @sequence
   claim result == @remaining()
 
   var actions = List<Action>()
-  for at, action in @sequence {
+  for at, action in sequence {
     if not @is_removed[at] { actions.push(action) }
   }
 
