@@ -5,6 +5,19 @@ part of traces
 
 proof fn Independence.keeps_all(self, log: [Action]) { claim @keeps(log, [], log, []) }
 
+proof fn Independence.keeps_nothing(
+  self,
+  log: [Action],
+  others: [List<Action>],
+  rest: [Action],
+  other: [Action],
+) {
+  require @keeps(log, others, [], rest)
+  claim @keeps(log, others + [other], [], rest)
+
+  @empty_is_least([other])
+}
+
 proof fn Independence.cut_again(
   self,
   log: [Action],

@@ -108,15 +108,17 @@ fn without_merged<Action: Key + Copy + Owned>(
     invariant rests.size == position
     invariant every n, rest in rests { rest == without_each(logs[n], merged) }
 
-    var rest = List<Action>(), seen = Map<Action, Int>()
+    var rest = List<Action>(), dropped = Map<Action, Int>()
     proof without_each_of_none(merged)
     for at, action in log {
-      invariant rest == without_each(log[..at], merged), are_counts(seen, log[..at])
+      invariant rest == without_each(log[..at], merged)
+      invariant every x: Action {
+        (dropped.get(x) else 0) == min(copy_count(log[..at], x), copy_count(merged, x))
+      }
 
       proof without_each_of_one_more(log[..at], action, merged)
-      edit count = seen.get_or_insert(action, 0)
-      count += 1
-      if count > (copies.get(action) else 0) { rest.push(action) }
+      edit count = dropped.get_or_insert(action, 0)
+      if count < (copies.get(action) else 0) { count += 1 } else { rest.push(action) }
     }
 
     rests.push(rest)

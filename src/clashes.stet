@@ -149,7 +149,12 @@ fn Obstacles.of_action(edit self, action: Action) -> List<Obstacle<Action>> {
   kind = @independence.kind_of(action)
   if not @by_kind.has(kind) { @by_kind[kind] = @independence.obstacles_to(kind, @outlines) }
   of_kind = @by_kind[kind]
-  found = of_kind.filter(other => not @outlines[other.position].leaders.has(action))
+  var found = List<Obstacle<Action>>()
+  for at, other in of_kind {
+    invariant found == sifted(of_kind[..at], @outlines, action)
+
+    if not @outlines[other.position].leaders.has(action) { found.push(other) }
+  }
 
   // If at most one part was left out, sifting again is as quick as copying.
   if found.size + 1 < of_kind.size { @by_action[action] = found }

@@ -4,7 +4,11 @@ part of traces
 // stores a NaN isn't `==` to any, even itself, and nothing else shows that two are the same value.
 // So two of those are compared by what they say about the actions at hand.
 
-const mix_up = "these traces were made from different declarations of independence"
+fn check_same(are_same: Bool) {
+  if not are_same {
+    panic("these traces were made from different declarations of independence")
+  }
+}
 
 fn Independence.stores_nan(self) -> Bool { self != self }
 
@@ -38,7 +42,7 @@ fn Trace.has_same_independence(self, other: Trace<Action, Kind>) -> Bool {
 // This isn't a `require`, since importers would be warned at each call that its test runs a loop.
 // Each caller claims that it only returns if the declarations are the same.
 fn Trace.check_same_independence(self, other: Trace<Action, Kind>) {
-  if not @has_same_independence(other) { panic(mix_up) }
+  check_same(@has_same_independence(other))
 }
 
 // Whether two declarations give these actions the same kinds, and let the same ones swap.
@@ -86,7 +90,7 @@ fn Independence.check_declares_all(self, histories: [Trace<Action, Kind>]) {
     and doubts.all(doubt => doubt.theirs.stores_nan())
     and @kinds_agree(doubts.filter(doubt => not @shares_kind_of(doubt.theirs)), histories)
     and @rules_agree(doubts.filter(doubt => not @shares_rule(doubt.theirs)), histories)
-  if not are_same { panic(mix_up) }
+  check_same(are_same)
 }
 
 // The declaration of the history at a position.
@@ -171,15 +175,14 @@ fn Independence.rules_agree_about(
     }
   }
 
-  is_in_all = doubts.all(doubt => kind_sets[doubt.position].has(kind))
+  is_in_all = kind_sets.all(kinds => kinds.has(kind))
   neighbors = if is_in_all { Set<Kind>() } else { union_of(kind_sets, kinds => kinds.has(kind)) }
-  doubts.all(doubt => {
-    @rules_agree_on(
-      doubt.theirs,
-      kind,
-      if kind_sets[doubt.position].has(kind) { all_kinds } else { neighbors },
-    )
-  })
+  for doubt in doubts {
+    partners = if kind_sets[doubt.position].has(kind) { all_kinds } else { neighbors }
+    if not @rules_agree_on(doubt.theirs, kind, partners) { return false }
+  }
+
+  true
 }
 
 fn union_of<Kind: Key + Copy + Owned>(

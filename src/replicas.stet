@@ -108,7 +108,11 @@ fn Independence.hold_back(
     // What's left is the greatest beginning that the branches so far allow.
     invariant @keeps(branches[position], branches[..at], beginning, rest)
 
-    if at == position { continue }
+    proof if beginning.size == 0 {
+      @keeps_nothing(branches[position], branches[..at], rest, other)
+    }
+
+    if at == position or beginning.is_empty() { continue }
     split = @split(beginning, other)
     proof @cut_again(branches[position], branches[..at], beginning, rest, other, split)
     beginning = split.shared + split.added
