@@ -25,6 +25,7 @@
 15. Translating each action to itself, under the trace's own declaration, gives an equal trace.
 16. Where all the histories agree, or all but one, merging and listing the clashes take a few times as long as settling, wherever the odd one stands.
 17. For traces of one declaration, a call takes a few times as long with a NaN in it as without, at most.
+18. An action can be removed from the front exactly when some reordering begins with it, and putting it back restores an equal trace. Otherwise the trace is left as it was.
 
 ## Other rules
 - Two declarations are the same if they have the same `kind_of`, and the same pairs in any order or the same rule with equal stored arguments. A rule never equals a list of pairs, even if they agree on every kind.

@@ -57,6 +57,7 @@ pub fn make_every_call(independence: Declaration, u: [Int], v: [Int], take key: 
   _ = (left.starts_with(right), left.strip_prefix(right))
   _ = (left.common_prefix(right), left.common_extension(right))
   left.push(0)
+  _ = left.remove_first(0)
   _ = (right.rounds(), right.actions(), right.rounds_by(key), right.actions_by(key))
   _ = right.translate(key, independence, key)
 }
@@ -80,6 +81,19 @@ pub fn prefix_can_be_put_back(independence: Declaration, log: [Int], start: [Int
   prefix = independence.trace(start)
   rest = whole.strip_prefix(prefix) else return not whole.starts_with(prefix)
   prefix.concat(rest) == whole
+}
+
+// An action can be removed just if the trace starts with it, whatever was done to that before.
+// Putting it back restores an equal trace, and a removal that's refused changes nothing.
+pub fn action_can_be_put_back(whole: Trace<Int, Int>, action: Int) -> Bool {
+  claim result
+
+  first = whole.independence.trace([action])
+  var rest = copy whole
+  is_removed = rest.remove_first(action)
+  proof whole.independence.reflexive(whole.some_order())
+  is_removed == whole.starts_with(first)
+    and (if is_removed { first.concat(rest) } else { rest }) == whole
 }
 
 // Joining two traces and removing the first leaves the second.
@@ -245,6 +259,24 @@ pub fn strip_prefix_ignores_order(
   }
 
   first == second
+}
+
+// It gives what `strip_prefix` does, so the law above covers it too.
+pub fn remove_first_strips_prefix(whole: Trace<Int, Int>, action: Int) -> Bool {
+  claim result
+
+  independence = whole.independence
+  var rest = copy whole
+  is_removed = rest.remove_first(action)
+  stripped = whole.strip_prefix(independence.trace([action])) else return not is_removed
+  proof {
+    (u, v) = (rest.some_order(), stripped.some_order())
+    independence.symmetric([action] + v, whole.some_order())
+    independence.transitive([action] + u, whole.some_order(), [action] + v)
+    independence.cancel([action], u, v)
+  }
+
+  is_removed and rest == stripped
 }
 
 pub fn common_prefix_ignores_order(

@@ -8,8 +8,9 @@ pub module
 must only panic explicitly
 
 part src/independence, src/meaning, src/overlap, src/pairs, src/remainder, src/rounds
-part src/mixing, src/split, src/replicas, src/camps, src/clashes, src/translate
+part src/order, src/mixing, src/split, src/replicas, src/camps, src/clashes, src/translate
 part proofs/swaps, proofs/leading, proofs/remainder, proofs/overlap
+part proofs/mixing
 part proofs/prefixes, proofs/extensions, proofs/rounds, proofs/canonical, proofs/ties
 part proofs/conflicts, proofs/split, proofs/merge, proofs/merge_laws, proofs/settle_laws
 part proofs/copies, proofs/camps, proofs/clashes, proofs/translate, proofs/translate_laws
@@ -18,78 +19,132 @@ part proofs/copies, proofs/camps, proofs/clashes, proofs/translate, proofs/trans
 // which callers aren't shown.
 pub type Trace<Action: Key + Copy + Owned, Kind: Key + Copy + Owned> {
   pub readonly independence: Independence<Action, Kind>,
-  sequence: List<Action>,
+  // Removed actions stay in the log for a while, and `front` says which they are. It doesn't cover
+  // what was added since `remove_first` was last called. So get the actions from `order`.
+  log: List<Action>,
+  front: Box<Remainder<Action, Kind>>? = none,
+  removed: Size = 0,
 }
+  claim if @front is some(front) {
+    identical(front.independence, @independence)
+      and front.kinds.size <= @log.size
+      and front.sequence() == @log[..front.kinds.size]
+      and @removed == front.kinds.size - front.remaining().size
+  } else {
+    @removed == 0
+  }
 
 Trace<Action, Kind> is Equal {
   fn equals(self, other: Self) -> Bool {
     // Traces are equal exactly when swaps of independent neighbors turn one into the other.
     claim result
-      == (@has_same_independence(other) and @independence.equivalent(@sequence, other.sequence))
+      == (@has_same_independence(other)
+        and @independence.equivalent(@some_order(), other.some_order()))
 
     if not @has_same_independence(other) { return false }
-    overlap = @independence.overlap(@sequence, other.sequence)
-    proof @independence.equivalent_if_all_shared(@sequence, other.sequence, overlap)
+    overlap = @independence.overlap(@order().actions(), other.order().actions())
+    proof @independence.equivalent_if_all_shared(@some_order(), other.some_order(), overlap)
     overlap.left_rest.is_empty() and overlap.right_rest.is_empty()
   }
 }
 
 // Makes the trace of a sequence of actions.
 pub fn Independence.trace(self, take actions: List<Action>) -> Trace<Action, Kind> {
-  claim result.sequence == actions, identical(result.independence, self)
+  claim result.some_order() == actions, identical(result.independence, self)
 
-  Trace { independence: self, sequence: actions }
+  Trace { independence: self, log: actions }
 }
 
 // The number of actions, counting repeats.
-pub fn Trace.size(self) -> Size { @sequence.size }
+pub fn Trace.size(self) -> Size {
+  claim result == @some_order().size
+
+  @log.size - @removed
+}
 
 pub fn Trace.is_empty(self) -> Bool {
   claim result == (@size() == 0)
 
-  @sequence.is_empty()
+  @log.size == @removed
 }
 
 // Adds an action at the end, in amortized constant time.
 pub fn Trace.push(edit self, take action: Action) {
-  claim @sequence == old @sequence + [action], identical(@independence, old @independence)
+  claim @some_order() == (old self).some_order() + [action],
+    identical(@independence, old @independence)
 
-  @sequence.push(action)
+  @log.push(action)
+}
+
+// Removes an action from the front, if swaps can bring it there, and says whether it did. The first
+// call indexes the trace, and after that each takes amortized O(k) time.
+pub fn Trace.remove_first(edit self, action: Action) -> Bool {
+  spec before = (old self).some_order()
+
+  claim result == @independence.is_prefix([action], before)
+  claim if result {
+    @independence.equivalent([action] + @some_order(), before)
+  } else {
+    @some_order() == before
+  }
+
+  claim identical(@independence, old @independence)
+
+  var front = @front.take() else Box.of(Remainder { independence: @independence })
+  front.extend(@log[front.kinds.size..])
+  proof @independence.removing_leader(before, action)
+  is_removed = front.remove_leading(action)
+  if is_removed { @removed += 1 }
+
+  // Most of the log is always in use, so no call's time depends on how much has been removed.
+  if @removed > @log.size / 2 {
+    @log = front.actions(@log)
+    @removed = 0
+  } else {
+    @front = front
+  }
+
+  is_removed
 }
 
 // Returns this trace followed by another.
 pub fn Trace.concat(self, next: Trace<Action, Kind>) -> Trace<Action, Kind> {
-  claim result.sequence == @sequence + next.sequence, identical(result.independence, @independence)
+  claim result.some_order() == @some_order() + next.some_order(),
+    identical(result.independence, @independence)
   claim @has_same_independence(next)
 
   @check_same_independence(next)
-  @independence.trace(@sequence + next.sequence)
+
+  // allow(repeated-copy): a build drops this copy from `a = a.concat(b)`, as a script checks.
+  var joined = self
+  joined.log.extend(next.order().actions())
+  joined
 }
 
 // Whether this trace is `prefix` followed by something, which may be empty.
 pub fn Trace.starts_with(self, prefix: Trace<Action, Kind>) -> Bool {
-  claim result == @independence.is_prefix(prefix.sequence, @sequence)
+  claim result == @independence.is_prefix(prefix.some_order(), @some_order())
   claim @has_same_independence(prefix)
 
   @check_same_independence(prefix)
-  overlap = @independence.overlap(prefix.sequence, @sequence)
-  proof @independence.prefix_if_all_shared(prefix.sequence, @sequence, overlap)
+  overlap = @independence.overlap(prefix.order().actions(), @order().actions())
+  proof @independence.prefix_if_all_shared(prefix.some_order(), @some_order(), overlap)
   overlap.left_rest.is_empty()
 }
 
 // Returns what follows a prefix, or none if this trace doesn't start with it.
 pub fn Trace.strip_prefix(self, prefix: Trace<Action, Kind>) -> Trace<Action, Kind>? {
-  claim (result is not none) == @independence.is_prefix(prefix.sequence, @sequence)
+  claim (result is not none) == @independence.is_prefix(prefix.some_order(), @some_order())
   claim if result is some(rest) {
-    @independence.equivalent(prefix.sequence + rest.sequence, @sequence)
+    @independence.equivalent(prefix.some_order() + rest.some_order(), @some_order())
   }
 
   claim if result is some(rest) { identical(rest.independence, @independence) }
   claim @has_same_independence(prefix)
 
   @check_same_independence(prefix)
-  overlap = @independence.overlap(prefix.sequence, @sequence)
-  proof @independence.prefix_if_all_shared(prefix.sequence, @sequence, overlap)
+  overlap = @independence.overlap(prefix.order().actions(), @order().actions())
+  proof @independence.prefix_if_all_shared(prefix.some_order(), @some_order(), overlap)
   if not overlap.left_rest.is_empty() { return none }
   @independence.trace(overlap.right_rest)
 }
@@ -97,44 +152,45 @@ pub fn Trace.strip_prefix(self, prefix: Trace<Action, Kind>) -> Trace<Action, Ki
 // Returns the greatest trace that both start with.
 pub fn Trace.common_prefix(self, other: Trace<Action, Kind>) -> Trace<Action, Kind> {
   claim identical(result.independence, @independence)
-  claim @independence.begins_both(result.sequence, @sequence, other.sequence)
+  claim @independence.begins_both(result.some_order(), @some_order(), other.some_order())
   claim every rival: Sequence<Action> {
-    if @independence.begins_both(rival.actions, @sequence, other.sequence) {
-      @independence.is_prefix(rival.actions, result.sequence)
+    if @independence.begins_both(rival.actions, @some_order(), other.some_order()) {
+      @independence.is_prefix(rival.actions, result.some_order())
     }
   }
 
   claim @has_same_independence(other)
 
   @check_same_independence(other)
-  overlap = @independence.overlap(@sequence, other.sequence)
-  proof @independence.shared_is_greatest(@sequence, other.sequence, overlap)
+  overlap = @independence.overlap(@order().actions(), other.order().actions())
+  proof @independence.shared_is_greatest(@some_order(), other.some_order(), overlap)
   @independence.trace(overlap.shared)
 }
 
 // Returns the shortest trace that starts with both, or none if they conflict and no trace does.
 pub fn Trace.common_extension(self, other: Trace<Action, Kind>) -> Trace<Action, Kind>? {
-  claim (result is not none) == @independence.compatible(@sequence, other.sequence)
+  claim (result is not none) == @independence.compatible(@some_order(), other.some_order())
   claim if result is some(found) {
-    @independence.is_common_extension(found.sequence, @sequence, other.sequence)
+    @independence.is_common_extension(found.some_order(), @some_order(), other.some_order())
   }
 
   claim if result is some(found) {
     identical(found.independence, @independence)
-      and @independence.extends_both(found.sequence, @sequence, other.sequence)
+      and @independence.extends_both(found.some_order(), @some_order(), other.some_order())
   }
 
   claim every rival: Sequence<Action> {
-    if @independence.extends_both(rival.actions, @sequence, other.sequence) {
-      result is some(found) and @independence.is_prefix(found.sequence, rival.actions)
+    if @independence.extends_both(rival.actions, @some_order(), other.some_order()) {
+      result is some(found) and @independence.is_prefix(found.some_order(), rival.actions)
     }
   }
 
   claim @has_same_independence(other)
 
   @check_same_independence(other)
-  missing = try @independence.missing_from(@sequence, other.sequence)
-  @independence.trace(@sequence + missing)
+  order = @order()
+  missing = try @independence.missing_from(order.actions(), other.order().actions())
+  @independence.trace(order.actions() + missing)
 }
 
 // Groups the actions into rounds that can each run together, with every action as early as its
@@ -142,13 +198,13 @@ pub fn Trace.common_extension(self, other: Trace<Action, Kind>) -> Trace<Action,
 pub fn Trace.rounds<Action: Key + Copy + Owned + Ordered, Kind: Key + Copy + Owned>(
   self,
 ) -> List<List<Action>> {
-  claim @independence.are_rounds(@sequence, result)
+  claim @independence.are_rounds(@some_order(), result)
   claim every round in result { round.is_sorted() }
 
   // Nothing runs at the same time as an action that it depends on.
   claim every round in result { @independence.can_run_together(round) }
 
-  @independence.sorted_rounds(@sequence, itself)
+  @independence.sorted_rounds(@order().actions(), itself)
 }
 
 // A key didn't tell two different actions of one round apart, so they have no canonical order.
@@ -165,14 +221,14 @@ pub fn Trace.rounds_by<Action: Key + Copy + Owned, Kind: Key + Copy + Owned, Sor
   self,
   key: fn(Action) -> SortKey,
 ) -> List<List<Action>> fails TiedKeys {
-  claim fails == @independence.has_tie(@sequence, key)
-  claim if succeeds { @independence.are_sorted_rounds(@sequence, result, key) }
+  claim fails == @independence.has_tie(@some_order(), key)
+  claim if succeeds { @independence.are_sorted_rounds(@some_order(), result, key) }
   claim if succeeds {
     every round in result { @independence.can_run_together(round) }
   }
 
-  rounds = @independence.sorted_rounds(@sequence, key)
-  proof @independence.ties_are_found(@sequence, rounds, key)
+  rounds = @independence.sorted_rounds(@order().actions(), key)
+  proof @independence.ties_are_found(@some_order(), rounds, key)
   if rounds.any(round => has_tied_neighbors(round, key)) { fail TiedKeys {} }
   rounds
 }
@@ -181,10 +237,10 @@ pub fn Trace.rounds_by<Action: Key + Copy + Owned, Kind: Key + Copy + Owned, Sor
 pub fn Trace.actions<Action: Key + Copy + Owned + Ordered, Kind: Key + Copy + Owned>(
   self,
 ) -> List<Action> {
-  claim @independence.equivalent(@sequence, result)
+  claim @independence.equivalent(@some_order(), result)
 
   rounds = @rounds()
-  proof @independence.rounds_replay(@sequence, rounds)
+  proof @independence.rounds_replay(@some_order(), rounds)
   rounds.flat_map(round => round)
 }
 
@@ -193,22 +249,22 @@ pub fn Trace.actions_by<Action: Key + Copy + Owned, Kind: Key + Copy + Owned, So
   self,
   key: fn(Action) -> SortKey,
 ) -> List<Action> fails TiedKeys {
-  claim fails == @independence.has_tie(@sequence, key)
-  claim if succeeds { @independence.equivalent(@sequence, result) }
+  claim fails == @independence.has_tie(@some_order(), key)
+  claim if succeeds { @independence.equivalent(@some_order(), result) }
   claim if succeeds {
     every sorted: List<List<Action>> {
-      if @independence.are_sorted_rounds(@sequence, sorted, key) { result == flattened(sorted) }
+      if @independence.are_sorted_rounds(@some_order(), sorted, key) { result == flattened(sorted) }
     }
   }
 
   rounds = @rounds_by(key)
   prove every sorted: List<List<Action>> {
-    if @independence.are_sorted_rounds(@sequence, sorted, key) { sorted == rounds }
+    if @independence.are_sorted_rounds(@some_order(), sorted, key) { sorted == rounds }
   } by {
-    @independence.reflexive(@sequence)
-    @independence.same_sorted_rounds(@sequence, @sequence, sorted, rounds, key)
+    @independence.reflexive(@some_order())
+    @independence.same_sorted_rounds(@some_order(), @some_order(), sorted, rounds, key)
   }
 
-  proof @independence.rounds_replay(@sequence, rounds)
+  proof @independence.rounds_replay(@some_order(), rounds)
   rounds.flat_map(round => round)
 }

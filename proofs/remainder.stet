@@ -13,7 +13,7 @@ spec fn kept<Action: Key + Copy + Owned>(
   if is_removed[end - 1] { earlier } else { earlier + [sequence[end - 1]] }
 }
 
-spec fn Remainder.remaining(self) -> [Action] { kept(@sequence, @is_removed, @sequence.size) }
+spec fn Remainder.remaining(self) -> [Action] { kept(@sequence(), @is_removed, @sequence().size) }
 
 proof fn kept_after_push<Action: Key + Copy + Owned>(
   sequence: [Action],
@@ -89,5 +89,18 @@ proof fn remove_kept<Action: Key + Copy + Owned>(
   if end > 0 {
     remove_kept(sequence, is_removed, x, at, end - 1)
     without_first_joined(kept(sequence, is_removed, end - 1), [sequence[end - 1]], x)
+  }
+}
+
+proof fn Independence.removing_leader(self, log: [Action], x: Action) {
+  rest = without_first(log, x)
+  claim @is_prefix([x], log) == @can_lead(log, x)
+  claim if @can_lead(log, x) { @equivalent([x] + rest, log) and rest.size == log.size - 1 }
+
+  @reflexive(log)
+  @grow_prefix(log, [], log, x)
+  if @can_lead(log, x) {
+    @move_to_front(log, x)
+    @symmetric(log, [x] + rest)
   }
 }

@@ -51,7 +51,7 @@ fn Independence.camps(self, logs: [List<Action>]) -> List<List<Action>> {
 
     shorter = groups.pop(is_shorter) else return []
     longer = groups.pop(is_shorter) else return shorter.camps
-    camps = @join_camps(shorter.camps, longer.camps, proof_only(logs))
+    camps = @join_camps(shorter.camps, longer.camps, logs)
     longest = camps.map(camp => camp.size).max() else 0
     groups.push(Group { camps, longest }, is_shorter)
   }
@@ -62,7 +62,7 @@ fn Independence.join_camps(
   self,
   take ours: List<List<Action>>,
   take others: List<List<Action>>,
-  logs: ProofOnly<List<List<Action>>>,
+  logs: [List<Action>],
 ) -> List<List<Action>> {
   proved require @are_camps(ours, logs), @are_camps(others, logs)
   claim @are_camps(result, logs)

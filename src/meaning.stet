@@ -3,7 +3,10 @@ part of traces
 // The claims are written in terms of these definitions, which are never compiled.
 
 // The order that a trace happens to keep, for proofs outside this module.
-pub spec fn Trace.some_order(self) -> [Action] { @sequence }
+pub spec fn Trace.some_order(self) -> [Action] {
+  front = @front else return @log
+  front.remaining() + @log[front.kinds.size..]
+}
 
 // What `can_swap` answers. The caller's own functions may panic, and a definition needs a value
 // even then, so such an action has no kind, and such a pair isn't independent.
@@ -181,7 +184,13 @@ pub spec fn Independence.is_common_extension(
 pub spec fn logs_of<Action: Key + Copy + Owned, Kind: Key + Copy + Owned>(
   histories: [Trace<Action, Kind>],
 ) -> [List<Action>] {
-  histories.map(history => history.sequence)
+  opaque
+
+  claim result.size == histories.size
+  claim every at, history in histories { result[at] == history.some_order() }
+
+  last = histories.last() else return []
+  logs_of(histories[..histories.size - 1]) + [last.some_order()]
 }
 
 pub spec fn Independence.is_undisputed(self, sequence: [Action], others: [List<Action>]) -> Bool {
@@ -365,9 +374,9 @@ spec fn Independence.declares(
 ) -> Bool {
   theirs = history.independence
   self == theirs
-    or (self != self
-      and theirs != theirs
-      and every other in others { @swaps_alike(theirs, other.sequence + history.sequence) })
+    or (self != self and theirs != theirs and every other in others {
+      @swaps_alike(theirs, other.some_order() + history.some_order())
+    })
 }
 
 spec fn Independence.swaps_alike(
@@ -387,18 +396,6 @@ spec fn Independence.shared_functions_agree(self, other: Independence<Action, Ki
     and (not @shares_rule(other) or every a: Kind {
       every b: Kind { @independent_kinds(a, b) == other.independent_kinds(a, b) }
     })
-}
-
-spec fn Independence.rules_alike(
-  self,
-  other: Independence<Action, Kind>,
-  actions: [Action],
-) -> Bool {
-  every a in actions {
-    every b in actions {
-      @independent(a, b) == other.independent_kinds(@kind(a), @kind(b))
-    }
-  }
 }
 
 spec fn Independence.made_all(self, parts: [Trace<Action, Kind>]) -> Bool {

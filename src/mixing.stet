@@ -30,13 +30,15 @@ fn Trace.has_same_independence(self, other: Trace<Action, Kind>) -> Bool {
 
   // Two are only taken for one if both store a NaN, and they let the same actions swap.
   claim if result and ours != theirs {
-    ours != ours and theirs != theirs and ours.swaps_alike(theirs, @sequence + other.sequence)
+    ours != ours
+      and theirs != theirs
+      and ours.swaps_alike(theirs, @some_order() + other.some_order())
   }
 
   if @independence == other.independence { return true }
   @independence.stores_nan()
     and other.independence.stores_nan()
-    and @independence.agrees_with(other.independence, @sequence + other.sequence)
+    and @independence.agrees_with(other.independence, @order().actions() + other.order().actions())
 }
 
 // This isn't a `require`, since importers would be warned at each call that its test runs a loop.
@@ -107,7 +109,7 @@ fn Independence.kinds_agree(
 ) -> Bool {
   claim result == every doubt in doubts {
     every history in histories {
-      every action in history.sequence { @kind(action) == doubt.theirs.kind(action) }
+      every action in history.some_order() { @kind(action) == doubt.theirs.kind(action) }
     }
   }
 
@@ -115,10 +117,10 @@ fn Independence.kinds_agree(
   var seen = Set<Action>()
   for at, history in histories {
     invariant every action: Action {
-      seen.has(action) == any earlier in 0..at { histories[earlier].sequence.has(action) }
+      seen.has(action) == any earlier in 0..at { histories[earlier].some_order().has(action) }
     }
 
-    seen.extend(history.sequence)
+    seen.extend(history.order().actions())
   }
 
   seen.all(action => {
@@ -138,20 +140,48 @@ fn Independence.rules_agree(
   claim if result {
     every doubt in doubts {
       every other in histories {
-        @rules_alike(doubt.theirs, other.sequence + histories[doubt.position].sequence)
+        @rules_alike(doubt.theirs, other.some_order() + histories[doubt.position].some_order())
       }
     }
   }
 
   if doubts.is_empty() { return true }
-  kind_sets = histories.map(history => Set.of(@kinds_of(history.sequence)))
-  all_kinds = union_of(kind_sets, _ => true)
-  prove every at, history in histories {
-    every action in history.sequence {
-      @kind(action) is some(kind) and kind_sets[at].has(kind) and all_kinds.has(kind)
+  kind_sets = histories.map(history => @kinds_in(history))
+  if not @rules_agree_among(doubts, kind_sets) { return false }
+  prove every doubt in doubts {
+    every at, other in histories {
+      @rules_alike(doubt.theirs, other.some_order() + histories[doubt.position].some_order())
+    }
+  } by {
+    (own, own_kinds) = (histories[doubt.position].some_order(), kind_sets[doubt.position])
+    @rules_alike_joined(doubt.theirs, other.some_order(), kind_sets[at], own, own_kinds)
+  }
+
+  true
+}
+
+fn Independence.kinds_in(self, history: Trace<Action, Kind>) -> Set<Kind> {
+  claim @has_kinds_in(history.some_order(), result)
+
+  Set.of(@kinds_of(history.order().actions()))
+}
+
+fn Independence.rules_agree_among(
+  self,
+  doubts: [Doubt<Action, Kind>],
+  kind_sets: [Set<Kind>],
+) -> Bool {
+  proved require every doubt in doubts { doubt.position < kind_sets.size }
+  claim if result {
+    every doubt in doubts {
+      every kinds in kind_sets {
+        @rules_alike_between(doubt.theirs, kind_sets[doubt.position], kinds)
+          and @rules_alike_between(doubt.theirs, kinds, kinds)
+      }
     }
   }
 
+  all_kinds = union_of(kind_sets, _ => true)
   all_kinds.all(kind => @rules_agree_about(kind, doubts, kind_sets, all_kinds))
 }
 
@@ -169,7 +199,6 @@ fn Independence.rules_agree_about(
         if kind_sets[doubt.position].has(kind)
             or (any kinds in kind_sets { kinds.has(kind) and kinds.has(partner) }) {
           @independent_kinds(kind, partner) == doubt.theirs.independent_kinds(kind, partner)
-            and @independent_kinds(partner, kind) == doubt.theirs.independent_kinds(partner, kind)
         }
       }
     }

@@ -5,7 +5,7 @@ part of traces
 type Remainder<Action: Key + Copy + Owned, Kind: Key + Copy + Owned> {
   independence: Independence<Action, Kind>,
   // The caller keeps the actions themselves.
-  sequence: ProofOnly<List<Action>> = proof_only([]),
+  given: ProofOnly<Given<Action>> = proof_only(Given { actions: [] }),
   kinds: List<Kind> = [],
   is_removed: List<Bool> = [],
   // Each copy of an action links to the next. The last links back to the first that remains, or to
@@ -17,25 +17,30 @@ type Remainder<Action: Key + Copy + Owned, Kind: Key + Copy + Owned> {
   // All that remains before a kind's position here is independent of that kind.
   searched: Map<Kind, Size> = Map(),
 }
-  claim @kinds.size == @sequence.size, @is_removed.size == @sequence.size
-  claim @next_copy.size == @sequence.size
-  claim every at, action in @sequence { @independence.kind(action) == some(@kinds[at]) }
+  claim @kinds.size == @given.actions.size, @is_removed.size == @given.actions.size
+  claim @next_copy.size == @given.actions.size
+  claim every at, action in @given.actions { @independence.kind(action) == some(@kinds[at]) }
   claim every action, last in @last_copy {
-    @sequence.get(last) == some(action)
-      and (@next_copy[last] > last or @sequence[@next_copy[last]] == action)
+    @given.actions.get(last) == some(action)
+      and (@next_copy[last] > last or @given.actions[@next_copy[last]] == action)
   }
-  claim every at, action in @sequence {
+  claim every at, action in @given.actions {
     @last_copy.get(action) is some(last)
-      and at <= last < @sequence.size
+      and at <= last < @given.actions.size
       and @is_removed[at] == (at < @next_copy[last])
-      and (at == last or is_next_copy(@sequence, at, @next_copy[at]))
+      and (at == last or is_next_copy(@given.actions, at, @next_copy[at]))
   }
-  claim @start <= @sequence.size and every at in 0..@start { @is_removed[at] }
+  claim @start <= @given.actions.size and every at in 0..@start { @is_removed[at] }
   claim every kind, end in @searched {
-    end <= @sequence.size and every at in 0..end {
+    end <= @given.actions.size and every at in 0..end {
       @is_removed[at] or @independence.independent_kinds(@kinds[at], kind)
     }
   }
+
+// Unlike those of a bare list in a ProofOnly, a record's actions are known to fit their type.
+data Given<Action> { actions: List<Action> }
+
+spec fn Remainder.sequence(self) -> [Action] { @given.actions }
 
 spec fn is_next_copy<Action: Key + Copy + Owned>(sequence: [Action], at: Int, next: Int) -> Bool {
   0 <= at < next < sequence.size
@@ -44,7 +49,8 @@ spec fn is_next_copy<Action: Key + Copy + Owned>(sequence: [Action], at: Int, ne
 }
 
 fn Remainder.extend(edit self, actions: [Action]) {
-  claim @sequence == old @sequence + actions, @remaining() == (old self).remaining() + actions
+  claim @sequence() == (old self).sequence() + actions,
+    @remaining() == (old self).remaining() + actions
   claim identical(@independence, old @independence)
 
   @kinds.reserve(actions.size)
@@ -52,7 +58,7 @@ fn Remainder.extend(edit self, actions: [Action]) {
   @last_copy.reserve(actions.size)
   @next_copy.reserve(actions.size)
   for at, action in actions {
-    invariant @sequence == old @sequence + actions[..at],
+    invariant @sequence() == (old self).sequence() + actions[..at],
       identical(@independence, old @independence)
     invariant @remaining() == (old self).remaining() + actions[..at]
 
@@ -61,13 +67,14 @@ fn Remainder.extend(edit self, actions: [Action]) {
 }
 
 fn Remainder.push(edit self, action: Action) {
-  claim @sequence == old @sequence + [action], @remaining() == (old self).remaining() + [action]
+  claim @sequence() == (old self).sequence() + [action],
+    @remaining() == (old self).remaining() + [action]
   claim identical(@independence, old @independence)
 
   at = @kinds.size
-  proof kept_after_push(@sequence, @is_removed, action, at)
+  proof kept_after_push(@sequence(), @is_removed, action, at)
   @kinds.push(@independence.kind_of(action))
-  @sequence = proof_only(@sequence + [action])
+  @given = proof_only(Given { actions: @given.actions + [action] })
   @is_removed.push(false)
   @next_copy.push(at)
 
@@ -82,15 +89,15 @@ fn Remainder.remove_leading(edit self, action: Action) -> Bool {
 
   claim result == @independence.can_lead(before, action)
   claim @remaining() == if result { without_first(before, action) } else { before }
-  claim identical(@independence, old @independence), @sequence == old @sequence
+  claim identical(@independence, old @independence), @sequence() == (old self).sequence()
 
   end = @kinds.size
   last = @last_copy.get(action) else end
   at = if last < end and @next_copy[last] <= last { @next_copy[last] } else { end }
-  proof @independence.leads_kept(@sequence, @is_removed, action, at, end)
+  proof @independence.leads_kept(@sequence(), @is_removed, action, at, end)
   if at == end or not @search_up_to(at) { return false }
 
-  proof remove_kept(@sequence, @is_removed, action, at, end)
+  proof remove_kept(@sequence(), @is_removed, action, at, end)
   @is_removed[at] = true
   @next_copy[last] = if at == last { last + 1 } else { @next_copy[at] }
   while @start < end and @is_removed[@start] { @start += 1 }
@@ -100,10 +107,10 @@ fn Remainder.remove_leading(edit self, action: Action) -> Bool {
 // Returns whether the action at a position is independent of all that remains before it.
 fn Remainder.search_up_to(edit self, at: Size) -> Bool {
   require at < @kinds.size
-  claim result == @independence.can_pass(kept(@sequence, @is_removed, at), @sequence[at])
-  claim @sequence == old @sequence, @is_removed == old @is_removed
+  claim result == @independence.can_pass(kept(@sequence(), @is_removed, at), @sequence()[at])
+  claim @sequence() == (old self).sequence(), @is_removed == old @is_removed
 
-  proof @independence.passes_kept(@sequence, @is_removed, @sequence[at], at)
+  proof @independence.passes_kept(@sequence(), @is_removed, @sequence()[at], at)
   kind = @kinds[at]
   var reached = max(@start, @searched.get(kind) else 0)
   while reached < at
@@ -116,7 +123,7 @@ fn Remainder.search_up_to(edit self, at: Size) -> Bool {
 }
 
 fn Remainder.actions(self, sequence: [Action]) -> List<Action> {
-  proved require sequence == @sequence
+  proved require sequence == @sequence()
   claim result == @remaining()
 
   var actions = List<Action>()

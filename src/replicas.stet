@@ -11,12 +11,12 @@ pub data Merge<Action: Key + Copy + Owned, Kind: Key + Copy + Owned> {
 pub fn Independence.merge(self, histories: [Trace<Action, Kind>]) -> Merge<Action, Kind> {
   spec logs = logs_of(histories)
 
-  claim @is_merge(logs, result.merged.sequence, logs_of(result.held_back))
+  claim @is_merge(logs, result.merged.some_order(), logs_of(result.held_back))
   claim identical(result.merged.independence, self), @made_all(result.held_back)
   claim @declares_all(histories)
 
   // No replica has to undo anything to accept the merged history.
-  claim @is_undisputed(result.merged.sequence, logs)
+  claim @is_undisputed(result.merged.some_order(), logs)
 
   @check_declares_all(histories)
 
@@ -25,7 +25,12 @@ pub fn Independence.merge(self, histories: [Trace<Action, Kind>]) -> Merge<Actio
   (added, held_back) = @merge_in_camps(branches)
   proof @merge_after(logs, shared, branches, added, held_back)
   var parts = List<Trace<Action, Kind>>()
-  for part in take held_back { parts.push(@trace(part)) }
+  for part in take held_back {
+    invariant @made_all(parts)
+
+    parts.push(@trace(part))
+  }
+
   Merge { merged: @trace(shared + added), held_back: parts }
 }
 
@@ -39,12 +44,12 @@ fn Independence.branches(
   claim @are_branches(logs, result.0, result.1), histories.size > 0 or result.0.size == 0
 
   first = histories.first() else return ([], [])
-  var shared = first.sequence, unshared = List<Action>()
+  var shared = copy first.order().actions(), unshared = List<Action>()
   var forks: List<Fork<Action>> = [Fork { lacking: 0, rest: [] }]
   for at in 1..histories.size {
     invariant @are_forks(logs[..at], shared, unshared, forks)
 
-    overlap = @overlap(shared, histories[at].sequence)
+    overlap = @overlap(shared, histories[at].order().actions())
     proof @shorten_shared(logs[..at], shared, unshared, forks, overlap.shared, overlap.left_rest)
     if not overlap.left_rest.is_empty() { unshared = overlap.left_rest + unshared }
     forks.push(Fork { lacking: unshared.size, rest: overlap.right_rest })
@@ -131,7 +136,7 @@ pub data Settlement<Action: Key + Copy + Owned, Kind: Key + Copy + Owned> {
 // Combines histories, with earlier ones outranking later ones. Each adds its greatest beginning
 // that doesn't conflict with what's settled so far. The rest of it is rejected, and blocks nobody.
 pub fn Independence.settle(self, histories: [Trace<Action, Kind>]) -> Settlement<Action, Kind> {
-  claim @is_settlement(logs_of(histories), result.settled.sequence, logs_of(result.rejected))
+  claim @is_settlement(logs_of(histories), result.settled.some_order(), logs_of(result.rejected))
   claim identical(result.settled.independence, self), @made_all(result.rejected)
   claim @declares_all(histories)
 
@@ -142,7 +147,7 @@ pub fn Independence.settle(self, histories: [Trace<Action, Kind>]) -> Settlement
     invariant @are_turns(logs_of(histories)[..at], turns, logs_of(rejected))
     invariant turns.settled[at] == settled, @made_all(rejected)
 
-    split = @split(history.sequence, settled)
+    split = @split(history.order().actions(), settled)
     spec turns = Turns {
       accepted: turns.accepted + [split.shared + split.added],
       settled: turns.settled + [settled + split.added],

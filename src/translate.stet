@@ -12,25 +12,29 @@ pub fn Trace.translate<Action: Key + Copy + Owned, Kind: Key + Copy + Owned, New
   independence: Independence<NewAction, NewKind>,
   key: fn(NewAction) -> SortKey = itself,
 ) -> Trace<NewAction, NewKind> fails TiedKeys {
-  claim fails == @independence.has_translated_tie(@sequence, translation, independence, key)
+  claim fails == @independence.has_translated_tie(@some_order(), translation, independence, key)
   claim if succeeds { identical(result.independence, independence) }
   claim if succeeds {
     any sorted: List<List<NewAction>> {
-      @independence.are_translated_rounds(@sequence, translation, sorted, key)
-        and result.sequence == flattened(sorted)
+      @independence.are_translated_rounds(@some_order(), translation, sorted, key)
+        and result.some_order() == flattened(sorted)
     }
   }
 
   // Nothing is lost or invented, and no action overtakes one that it couldn't swap with.
-  claim if succeeds { is_permutation(result.sequence, @sequence.map(translation)) }
   claim if succeeds {
-    @independence.is_translation(@sequence, translation, result.sequence)
+    is_permutation(result.some_order(), @some_order().map(translation))
   }
 
-  rounds = @independence.schedule(@sequence).map(round => round.map(translation).sorted_by(key))
+  claim if succeeds {
+    @independence.is_translation(@some_order(), translation, result.some_order())
+  }
+
+  rounds =
+    @independence.schedule(@order().actions()).map(round => round.map(translation).sorted_by(key))
   proof {
-    @independence.translated_rounds_replay(@sequence, translation, rounds, key)
-    @independence.translated_ties_are_found(@sequence, translation, independence, rounds, key)
+    @independence.translated_rounds_replay(@some_order(), translation, rounds, key)
+    @independence.translated_ties_are_found(@some_order(), translation, independence, rounds, key)
   }
 
   if rounds.any(round => independence.has_dependent_tie(round, key)) { fail TiedKeys {} }

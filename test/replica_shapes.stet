@@ -13,8 +13,9 @@ const barrier = -1
 
 fn last_digit(action: Int) -> Int { action % 10 }
 
-fn are_independent(a: Int, b: Int) -> Bool {
-  a != barrier and b != barrier and (a != b or a == reading)
+fn declaration() -> Independence<Int, Int> {
+  pairs = List.filled_by(100, n => (n / 10, n % 10)).filter(((a, b)) => a != b or a == reading)
+  Independence.of_pairs(last_digit, pairs)
 }
 
 fn numbers(start: Int, count: Int) -> List<Int> { List.filled_by(count, n => start + n) }
@@ -66,7 +67,7 @@ fn Oddity.log(self, size: Size) -> List<Int> {
 
 fn confirm_list(agreement: Agreement, oddity: Oddity, position: Size, scale: Scale) {
   Console.print("{scale.replicas} {agreement}, with one that's {oddity} at {position}")
-  independence = Independence<Int, Int>.of_rule(last_digit, are_independent)
+  independence = declaration()
   var logs = List.filled_by(scale.replicas, replica => agreement.log(replica, scale))
   logs.insert(position, oddity.log(scale.size))
   histories = logs.map(log => independence.trace(log))

@@ -10,23 +10,28 @@ fn last_digit(action: Int) -> Int { action % 10 }
 
 fn are_different(a: Int, b: Int) -> Bool { a != b }
 
-fn remove_first(edit work: Trace<Int, Int>, action: Int) -> Bool {
-  work = work.strip_prefix(work.independence.trace([action])) else return false
-  true
-}
-
 fn confirm_emptying(title: Str, order: [Int]) {
   digits = Independence<Int, Int>.of_rule(last_digit, are_different)
   numbers = List.filled_by(size, n => n)
   confirm_within(promised_limit, title, () => {
     var work = digits.trace(numbers)
-    not remove_first(edit work, 10)
+    not work.remove_first(10)
       and work == digits.trace(numbers)
-      and order[..size - 10].all(action => remove_first(edit work, action))
+      and order[..size - 10].all(action => work.remove_first(action))
       and work.rounds() == [numbers[size - 10..]]
-      and order[size - 10..].all(action => remove_first(edit work, action))
+      and order[size - 10..].all(action => work.remove_first(action))
       and work == digits.trace([])
-      and not remove_first(edit work, 0)
+      and not work.remove_first(0)
+  })
+}
+
+// Copying the trace for each of a million actions would take minutes.
+fn confirm_joining() {
+  digits = Independence<Int, Int>.of_rule(last_digit, are_different)
+  confirm_within(promised_limit, "ten times as many, joined one at a time", () => {
+    var work = digits.trace([])
+    for n in 0..10 * size { work = work.concat(digits.trace([n])) }
+    work.size() == 10 * size
   })
 }
 
@@ -34,7 +39,11 @@ fn confirm_emptying(title: Str, order: [Int]) {
 type Dependence = within_kinds | none_at_all
 type Order = by_round | by_kind | by_kind_backward | at_random
 
-fn Dependence.allows(self, a: Int, b: Int) -> Bool { self is :none_at_all or a != b }
+// The kinds are the digits, and -1 for an extra job.
+fn Dependence.declaration(self) -> Independence<Int, Int> {
+  pairs = List.filled_by(121, n => (n / 11 - 1, n % 11 - 1))
+  Independence.of_pairs(last_digit, pairs.filter(((a, b)) => self is :none_at_all or a != b))
+}
 
 // Each of these keeps the numbers of one kind in order.
 fn Order.numbers(self, seed: u64) -> List<Int> {
@@ -56,10 +65,10 @@ type Chore = nothing | try_too_soon | run_extra_job | add_later_job
 fn Chore.run(self, edit work: Trace<Int, Int>, action: Int) -> Bool {
   match self {
     :nothing => true
-    :try_too_soon => not remove_first(edit work, size + action)
+    :try_too_soon => not work.remove_first(size + action)
     :run_extra_job => {
       work.push(-1)
-      remove_first(edit work, -1)
+      work.remove_first(-1)
     }
     :add_later_job => {
       work.push(size + action)
@@ -71,13 +80,12 @@ fn Chore.run(self, edit work: Trace<Int, Int>, action: Int) -> Bool {
 // The actions go round and round this many different numbers.
 fn confirm_orders(dependence: Dependence, cycle: Int, chore: Chore) {
   Console.print("{cycle} different actions that depend {dependence}, and {chore}")
-  independence = Independence<Int, Int>.of_rule(last_digit, Dependence.allows(dependence, _, _))
+  independence = dependence.declaration()
   for made in Order.all {
     for emptied in Order.all {
       confirm_within(promised_limit, "made {made}, emptied {emptied}", () => {
         var work = independence.trace(made.numbers(seed: 1).map(n => n % cycle))
-        emptied.numbers(seed: 2)
-            .all(n => chore.run(edit work, n) and remove_first(edit work, n % cycle))
+        emptied.numbers(seed: 2).all(n => chore.run(edit work, n) and work.remove_first(n % cycle))
           and work.size() == if chore is :add_later_job { size } else { 0 }
       })
     }
@@ -92,6 +100,7 @@ fn main() {
   }
 
   Console.print("The numbers below {size}")
+  confirm_joining()
   confirm_emptying("in order", List.filled_by(size, n => n))
   confirm_emptying("each round backward", List.filled_by(size, n => n / 10 * 10 + 9 - n % 10))
 }
