@@ -5,7 +5,6 @@
   - A rule that stores anything is asked about each two kinds, for each history. That takes seconds a history with 10,000 kinds.
   - A `kind_of` that stores anything is asked about each different action in the whole list, for each history.
   - `concat` goes through both traces, so only `push` adds to a long one in constant time.
-- In what order should `translate` put two actions that had no order, if their translations can't swap? The ticket doesn't say, and rule 7 forbids using the order that the trace was made from. For now the one in the earlier round goes first, and within a round the one whose translation sorts first. So translations with no `<` need a sort key, which the ticket doesn't mention. The alternative is to refuse all such traces.
 
 ## Rules that must always hold
 1. Two traces are equal exactly when swaps of independent neighbors turn one sequence into the other.

@@ -65,6 +65,21 @@ fn main() {
 }
 ```
 
+**Merge before you translate.** If a translation makes actions depend on each other, it has to give them an order, and replicas that agreed can then conflict. With `store` from above:
+
+```stet
+behind = store.trace(["x=1", "x=2"])
+ahead = store.trace(["x=1", "x=2", "y=3"])
+
+first = behind.translate(write => write.replace("x", "y"), store)  // y=1 y=2
+second = ahead.translate(write => write.replace("x", "y"), store)  // y=1 y=3 y=2
+Console.print("{store.merge([first, second]).merged.actions()}")  // ["y=1"]
+
+merged = store.merge([behind, ahead]).merged  // Nothing is held back.
+renamed = merged.translate(write => write.replace("x", "y"), store)
+Console.print("{renamed.actions()}")  // ["y=1", "y=3", "y=2"]
+```
+
 demo/main.stet goes on to compare, merge and settle a bank's logs, whose events carry data.
 
 ## Calls

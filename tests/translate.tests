@@ -74,6 +74,22 @@ test "actions that had no order go by their rounds, and then by their translatio
   expect written(log.translate(itself, nothing_swaps())) == "wx3 wy2 wx1"
 }
 
+fn x_as_y(log: Trace<Text, Text>) -> Trace<Text, Text> {
+  log.translate(action => action.replace("x", "y"), store())
+}
+
+test "histories that agree can conflict once they're translated, unless they're merged first" {
+  originals = histories(["wx1 wx2", "wx1 wx2 wy3"])
+  translated = originals.map(x_as_y)
+  expect translated.map(written) == ["wy1 wy2", "wy1 wy3 wy2"]
+
+  late = store().merge(translated)
+  expect written(late.merged) == "wy1" and late.held_back.map(written) == ["wy2", "wy3 wy2"]
+
+  early = store().merge(originals)
+  expect written(x_as_y(early.merged)) == "wy1 wy3 wy2" and early.held_back.map(written) == ["", ""]
+}
+
 test "an order that came through a third action is kept, even if that one can now swap" {
   names = Map.of_pairs([("wx1", "wz9"), ("wxy2", "wv5"), ("wy3", "wz1")])
   translated = history("wx1 wxy2 wy3").translate(action => "{names[action]}", store())
