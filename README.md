@@ -114,7 +114,20 @@ Make the traces that you combine from one `Independence`, and make a call on a l
 
 For n actions of k different kinds, a call takes O(n k) time and O(n) memory, apart from sorting the rounds. For `translate`, k counts the new kinds too. So keep amounts and timestamps out of a kind. A million actions of ten kinds take about a tenth of a second, but 100,000 actions that are each a kind of their own can take ten seconds. A call on a list takes that time for each two of its histories, however much is held back. Three that share a million different Text actions merge in about a second.
 
-Traces share their declaration, however large it is. But a call on two traces also compares what their `kind_of` and `rule` store, so put a large table in a `Frozen` list, which `==` skips. It goes through the whole of a Map, a Set or a list that holds floats.
+Traces share their declaration, however large it is. But a call on two traces also compares what their `kind_of` and `rule` store. To have it skip a large table, freeze the list **and declare the function's parameter as `Frozen` too**:
+
+```stet
+// With `names: [Text]` or `List<Text>`, it would store a plain copy, which is compared in full.
+fn name_in(names: Frozen<List<Text>>, action: Int) -> Text { names[action] }
+
+fn main() {
+  names = Frozen.of(List.filled_by(1_000_000, n => "name {n}"))
+  by_name = Independence<Int, Text>.of_rule(name_in(names, _), are_different)
+  Console.print("{by_name.trace([0, 1]) == by_name.trace([1, 0])}")  // true, at once
+}
+```
+
+Freeze the table once, since two that were frozen separately are compared in full. So is a Map, a Set, or a list that holds those or floats, even if it's frozen.
 
 ## What's proved
 Of traces that were made from one `Independence`:

@@ -2,6 +2,7 @@
 // pay for its size.
 import tasks
 import traces { Independence, Trace, itself }
+import ./support/limits { confirm_within }
 
 const kinds = 1000
 const trace_count = 10_000
@@ -61,13 +62,26 @@ fn confirm_each_call<Kind: Key + Copy + Owned>(title: Str, independence: Indepen
 
 fn is_allowed(allowed: [List<Bool>], a: Int, b: Int) -> Bool { allowed[a][b] }
 
-fn are_different(a: Int, b: Int) -> Bool { a != b }
+fn are_different<Kind: Equal>(a: Kind, b: Kind) -> Bool { a != b }
 
 fn look_up(kind_table: [Int], action: Int) -> Int { kind_table[action] }
 
 fn name_of(action: Int) -> Text { "kind {action}" }
 
+fn name_in(names: Frozen<List<Text>>, action: Int) -> Text { names[action] }
+
+// This follows the advice in README.md.
+fn confirm_frozen_table() {
+  Console.print("A frozen table of a million names")
+  names = Frozen.of(List.filled_by(1_000_000, n => "name {n}"))
+  by_name = Independence<Int, Text>.of_rule(name_in(names, _), are_different)
+  runs = List.filled(trace_count, by_name.trace([0, 1]))
+  confirm_within(1s, "==", () => runs.all(run => run == by_name.trace([1, 0])))
+}
+
 fn main() {
+  confirm_frozen_table()
+
   allowed = List.filled_by(kinds, a => List.filled_by(kinds, b => a != b))
   confirm_each_call("A rule with a table", Declaration.of_rule(itself, is_allowed(allowed, _, _)))
 
