@@ -95,6 +95,7 @@ An action can be any value that could be a Map's key. `kind_of` gives its kind, 
 | `a.size()`, `a.is_empty()` | Count the actions. |
 | `a.concat(b)`, `a.push(action)` | Return `a` followed by `b`, or add one action in place. |
 | `a.starts_with(b)`, `a.strip_prefix(b)` | Test for a prefix, or return what follows it. That's none if it isn't a prefix. |
+| `a.remove_first(action)` | Removes one action in place, if it's a prefix, and says whether it did. Otherwise `a` stays as it was. |
 | `a.common_prefix(b)` | Returns the greatest shared beginning. |
 | `a.common_extension(b)` | Returns the shortest history that starts with both, or none if they conflict. |
 | `a.rounds()` | Returns the canonical form: sorted rounds of actions that can run together. |
@@ -112,7 +113,11 @@ In a translation, actions that had to come in a certain order stay in it, unless
 
 Make the traces that you combine from one `Independence`, and make a call on a list through that one. Traces of different ones are never equal, and combining them panics. Declarations are compared by their functions and what those store, and 0.0 and -0.0 count as the same there, even if your rule tells them apart. The exception is two declarations whose functions both store a NaN, which `==` can't compare. Those count as the same if they treat the actions of both traces alike.
 
-For n actions of k different kinds, a call takes O(n k) time and O(n) memory, apart from sorting the rounds. For `translate`, k counts the new kinds too. So keep amounts and timestamps out of a kind. A million actions of ten kinds take about a tenth of a second, but 100,000 actions that are each a kind of their own can take ten seconds. A call on a list takes that time for each two of its histories, however much is held back. Three that share a million different Text actions merge in about a second.
+For n actions of k different kinds, a call takes O(n k) time and O(n) memory, apart from sorting the rounds. For `translate`, k counts the new kinds too. So keep amounts and timestamps out of a kind. A million actions of ten kinds take about a tenth of a second, but 100,000 actions that are each a kind of their own can take ten seconds.
+
+A call on a list takes at most that time for each two of its histories, however much is held back. `settle` takes it once for each history, counting what's settled so far among the actions. If all the histories agree, or all but one, `merge` and `clashes` take a few times as long as `settle`. A hundred histories of 100,000 numbers merge in about two seconds, even beside one that's empty or in conflict.
+
+To work through a trace as a scheduler does, call `remove_first` for each finished action, in any order that's allowed. Don't use `strip_prefix`, which goes through the whole trace each time. The first removal indexes the trace, in O(n) time and memory. From then on one takes O(k) time on average, even if it's refused or you `push` in between. Emptying 100,000 actions of ten kinds takes about 30 ms. `rounds()` still goes through all that's left, so call it once and not after each removal.
 
 Traces share their declaration, however large it is. But a call on two traces also compares what their `kind_of` and `rule` store. To have it skip a large table, freeze the list **and declare the function's parameter as `Frozen` too**:
 
@@ -129,6 +134,11 @@ fn main() {
 
 Freeze the table once, since two that were frozen separately are compared in full. So is a Map, a Set, or a list that holds those or floats, even if it's frozen.
 
+A NaN in a declaration makes most calls take up to three times as long, since its functions have to be compared by their answers. It costs more in three cases:
+- If the rule stores anything, it's asked about each two kinds, for each history. With 10,000 kinds that takes seconds a history.
+- If `kind_of` stores anything, it's asked about each different action in the whole list, for each history. That shows when you settle many histories that conflict.
+- `concat` goes through both traces, so use `push` to build a long one.
+
 ## What's proved
 Of traces that were made from one `Independence`:
 - Two traces are equal exactly when swaps of independent neighbors turn one into the other.
@@ -136,6 +146,7 @@ Of traces that were made from one `Independence`:
 - Two traces have the same `rounds()`, and the same `actions()`, exactly when they're equal. Each round is sorted, and running the rounds, each in any order, gives the same trace again.
 - The same holds of `rounds_by` and `actions_by`, with each round sorted by the key, unless they fail. They fail exactly when two different actions of one round have keys that tie.
 - A prefix can be removed exactly when some reordering begins with it, and putting it back restores an equal trace. Joining two traces and removing the first leaves the second.
+- `remove_first` succeeds exactly when its action is a prefix, and then leaves what `strip_prefix` would. Otherwise the trace is unchanged. Later calls go by just the actions that are left.
 - The common prefix begins both traces, and whatever else begins both begins it too.
 - The common extension starts with both traces. It's found whenever any history does, and begins every such history.
 - Merging keeps each history's greatest beginning that conflicts with no other history. Settling keeps its greatest beginning that doesn't conflict with what's settled so far.
@@ -152,7 +163,7 @@ Of traces that were made from one `Independence`:
 
 It's also proved that what can swap is just what the pairs or the rule say.
 
-Each call that combines traces checks that their declarations are the same, as described above, and panics if they aren't. That check goes by `==` on what your functions store, so it misses a difference that `==` ignores, such as the order of a Map's entries. If your functions depend on that, traces of the two declarations combine with no warning, and the rules above may not hold.
+Each call that combines traces checks that their declarations are the same, as described above, and panics if they aren't. For two that store NaNs, its proof takes as given that equal functions answer alike if they store nothing, or just pairs. That check goes by `==` on what your functions store, so it misses a difference that `==` ignores, such as the order of a Map's entries. If your functions depend on that, traces of the two declarations combine with no warning, and the rules above may not hold.
 
 The proofs cover any length, any declaration, and any key or translation that depends only on the action. They're about calls that don't panic, since your own functions could. They're checked with Int actions, kinds and translations, and Int or F64 keys. Some are also checked with the types in the demo and the scripts. Other types run the same code, but no proof here is checked with them.
 
@@ -160,7 +171,8 @@ src/meaning.stet defines the proofs' terms, proved.stet has the laws about sever
 
 ## What's only tested
 - Which declarations are equal, and that traces of one declaration, or of equal ones, combine without a panic (tests/declarations.tests).
+- Exactly which declarations that store NaNs can be mixed (the same file).
 - Translating actions into another type (tests/translate.tests).
-- Speed. test/large.stet gives calls on a million actions a CPU limit, with repeated actions, a kind that's independent of itself, and conflicts that hold back up to a million actions of each history. test/large_declarations.stet limits the time and memory of many short traces of one large declaration. Neither measures a long trace's memory, or how time grows with the number of kinds in a trace or of histories in a list.
+- Speed. test/large.stet gives calls on a million actions a CPU limit, with repeated actions, a kind that's independent of itself, and conflicts that hold back up to a million actions of each history. test/large_declarations.stet limits the time and memory of many short traces of one large declaration. test/many_replicas.stet and test/replica_shapes.stet time up to 10,000 histories with one odd one, test/nan_declarations.stet times calls with and without a NaN, and test/scheduler.stet empties long traces. None measures a long trace's memory, or how time grows with the number of kinds in a trace.
 
-The tests also compare the package with two models, for declarations by pairs and by a rule. One lists every reordering of up to seven actions, and the other handles 200 actions of 40 kinds. The second also merges and settles up to five shorter histories, and finds their clashes. Both check translations from one random declaration to another.
+The tests also compare the package with two models, for declarations by pairs and by a rule. One lists every reordering of up to seven actions, and the other handles 200 actions of 40 kinds. The second also merges up to twelve shorter histories, settles up to five and finds their clashes, and follows a trace through removals and additions. Both check translations from one random declaration to another.
