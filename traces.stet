@@ -94,7 +94,7 @@ pub fn Trace.remove_first(edit self, action: Action) -> Bool {
   front.extend(@log[front.kinds.size..])
   proof @independence.removing_leader(before, action)
   is_removed = front.remove_leading(action)
-  if is_removed { @removed += 1 }
+  if is_removed { @removed = Size(@removed + 1) }
 
   // Most of the log is always in use, so no call's time depends on how much has been removed.
   if @removed > @log.size / 2 {
