@@ -27,10 +27,6 @@ spec fn Independence.begins_any(self, log: [Action], camps: [List<Action>]) -> B
   any camp in camps { @is_prefix(log, camp) }
 }
 
-spec fn Independence.are_groups(self, groups: [Group<Action>], logs: [List<Action>]) -> Bool {
-  every group in groups { @are_camps(group.camps, logs) }
-}
-
 spec fn Independence.is_grouped(self, log: [Action], groups: [Group<Action>]) -> Bool {
   any group in groups { @begins_any(log, group.camps) }
 }
@@ -45,18 +41,6 @@ proof fn Independence.undisputed_in_camp(
   require @is_camp(camp, logs), @is_undisputed(start, logs)
   claim @compatible(start, camp)
   claim if @is_prefix(start, camp) and @extends_undisputed(whole, logs) { @is_prefix(start, whole) }
-
-  (s, w) = (Sequence { actions: start }, Sequence { actions: whole })
-  unfold @is_camp(camp, logs)
-  prove @compatible(s.actions, camp)
-  prove if @is_prefix(s.actions, camp) and @extends_undisputed(w.actions, logs) {
-    @is_prefix(s.actions, w.actions)
-  }
-}
-
-proof fn Independence.log_is_camp(self, logs: [List<Action>], at: Int) {
-  require 0 <= at < logs.size
-  claim @is_camp(logs[at], logs)
 }
 
 // The actions of u that v has too. If they don't conflict, this is their common prefix.
@@ -90,9 +74,7 @@ proof fn Independence.prefix_lacks(self, prefix: [Action], whole: [Action], x: A
   @split_at_prefix(prefix, whole)
   @same_leaders(whole, prefix + rest, x)
   @symmetric(whole, prefix + rest)
-  @symmetric(without_first(whole, x), without_first(prefix + rest, x))
   one_copy_fewer(whole, x, x)
-  one_copy_fewer(prefix + rest, x, x)
   one_copy_fewer(prefix, x, x)
 }
 
@@ -108,7 +90,6 @@ proof fn Independence.in_both_begins_both(self, u: [Action], v: [Action]) {
     @compatible_by_leader(x, u[1..], v)
     @in_both_begins_both(u[1..], later)
     if v.has(x) {
-      @prefix_after([x], both, u[1..])
       @move_to_front(v, x)
       @replace_rest(v, [x], later, both + rest)
     } else {
@@ -121,7 +102,6 @@ proof fn Independence.in_both_begins_both(self, u: [Action], v: [Action]) {
       @prefix_past_leader(both, u, x)
     }
   } else {
-    @empty_prefix(u)
     @reflexive(v)
   }
 }
@@ -138,7 +118,6 @@ proof fn Independence.extension_past_leader(
   claim u.has(x) or v.has(x)
 
   later = without_first(joined, x)
-  @extension_begins(joined, u, v, later)
   @prefix_past_leader(u, joined, x)
   @prefix_past_leader(v, joined, x)
   prove every rival: Sequence<Action> {
@@ -148,7 +127,6 @@ proof fn Independence.extension_past_leader(
   } by {
     @prefix_past_leader(u, [x] + rival.actions, x)
     @prefix_past_leader(v, [x] + rival.actions, x)
-    @extension_begins(joined, u, v, [x] + rival.actions)
     @prefix_without(joined, [x] + rival.actions, x)
   }
 
@@ -192,13 +170,9 @@ proof fn Independence.prefix_is_distributed(
   decreases start.size
   claim @is_prefix(start, whole)
 
-  @empty_prefix(whole)
   if start.first() is some(x) {
     @prefix_by_leader(x, start[1..], joined)
     @extension_past_leader(joined, u, v, x)
-    @extension_begins(joined, u, v, joined)
-    @compatible_by(joined, start, u)
-    @compatible_by(joined, start, v)
     @in_both_past_first(start, u, whole)
     @in_both_past_first(start, v, whole)
     @prefix_is_distributed(
@@ -223,11 +197,10 @@ proof fn Independence.in_both_is_undisputed(
   claim @is_prefix(in_both(start, camp), whole)
 
   both = in_both(start, camp)
-  @undisputed_in_camp(logs, camp, start, whole)
   @in_both_begins_both(start, camp)
   @prefix_by(camp, both, without_each(camp, start))
   @prefix_is_undisputed(both, start, logs)
-  @undisputed_in_camp(logs, camp, both, whole)
+  @undisputed_in_camp(logs, camp, both, whole)  // It's an undisputed beginning of the camp.
 }
 
 proof fn Independence.camps_join(
@@ -282,18 +255,14 @@ proof fn Independence.camps_dispute_alike(
   require @are_camps(camps, logs), every log in logs { @begins_any(log, camps) }
   claim @is_undisputed(start, logs) == @is_undisputed(start, camps)
 
-  if @is_undisputed(start, logs) {
-    prove every camp in camps { @compatible(start, camp) } by {
-      @undisputed_in_camp(logs, camp, start, [])
-    }
-  } else if @is_undisputed(start, camps) {
+  // One direction is what it means to be a camp. For the other, each log begins a camp.
+  if @is_undisputed(start, camps) {
     prove every log in logs {
       every camp in camps {
         if @is_prefix(log, camp) { @compatible(start, log) }
       }
     } by {
       @combined_extends_both(start, camp)
-      @prefix_is_compatible(log, camp, start)
     }
   }
 }
@@ -316,7 +285,6 @@ proof fn Independence.camps_keep_alike(
       }
     } by {
       @camps_dispute_alike(logs, camps, start.actions)
-      @undisputed_in_camp(logs, camp, start.actions, whole)
     }
   } else if @extends_undisputed(whole, camps) {
     prove every log in logs {
@@ -326,7 +294,6 @@ proof fn Independence.camps_keep_alike(
         }
       }
     } by {
-      @camps_dispute_alike(logs, camps, start.actions)
       if camps.find_where(camp => @is_prefix(log, camp)) is some(at) {
         @prefix_of_prefix(start.actions, log, camps[at])
       }
@@ -377,10 +344,7 @@ proof fn Independence.merge_of_camps(
   claim @is_merge(logs, merged, held_back), @is_undisputed(merged, logs)
 
   @camps_dispute_alike(logs, camps, merged)
-  prove @extends_undisputed(merged, logs) by {
-    @merged_is_least(camps, merged, of_camps, merged)
-    @camps_keep_alike(logs, camps, merged)
-  }
+  prove @extends_undisputed(merged, logs) by { @merged_is_least(camps, merged, of_camps, merged) }
 
   chosen = Kept<Action> { beginnings: logs.map(log => in_both(merged, log)) }
   prove every at, log in logs { @keeps(log, logs, chosen.beginnings[at], held_back[at]) } by {
@@ -396,9 +360,8 @@ proof fn Independence.merge_of_camps(
   } by {
     @kept_cover_undisputed(logs, chosen.beginnings, held_back, rival.actions)
     @camps_keep_alike(logs, camps, rival.actions)
+
+    // So the rival starts with all that the camps keep.
     @merged_is_least(camps, merged, of_camps, rival.actions)
   }
-
-  prove @is_least_extension(merged, chosen.beginnings)
-  prove @merges_by_keeping(logs, chosen.beginnings, merged, held_back)
 }

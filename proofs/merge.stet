@@ -117,7 +117,7 @@ proof fn Independence.keeps_after(
   prove every x: Action {
     if @can_lead(rest, x) { not @is_undisputed(shared + beginning + [x], logs) }
   } by {
-    @leader_is_disputed(branches[at], branches, beginning, rest, x)
+    @leader_is_disputed(branches[at], branches, beginning, rest, x)  // Or it would have been kept.
   }
 
   @cut_is_greatest(logs[at], logs, shared + beginning, rest)
@@ -158,15 +158,14 @@ proof fn Independence.least_after(
   } by {
     rest = Sequence { actions: without_each(rival.actions, shared) }
     prove every at, log in logs { @is_prefix(log, rest.actions) } by {
-      @reflexive(longer[at])
       @cancel_shared(longer[at], shared, log, rival.actions)
     }
 
     prove @is_prefix(whole, rest.actions)
     if logs.size > 0 {
+      // The rival starts with one of the longer logs, and so with the shared part.
       @reflexive(longer[0])
       @cancel_shared(longer[0], shared, logs[0], rival.actions)
-      @prefix_after(shared, whole, rest.actions)
       @reorder_whole(shared + whole, shared + rest.actions, rival.actions)
     }
   }
@@ -196,7 +195,6 @@ proof fn Independence.merge_after(
     }
 
     @least_after(shared, added, chosen.beginnings, longer.beginnings)
-    prove @merges_by_keeping(logs, longer.beginnings, shared + added, held_back)
   }
 }
 
@@ -222,10 +220,7 @@ proof fn Independence.add_undisputed(
 
 proof fn Independence.empty_is_least(self, logs: [List<Action>]) {
   claim @is_least_extension([], [])
-  claim every log in logs { @compatible([], log) } by {
-    @empty_prefix(log)
-    @prefix_of_joined(log, [])
-  }
+  claim every log in logs { @compatible([], log) } by { @prefix_of_joined(log, []) }
 }
 
 proof fn Independence.extend_one_more(

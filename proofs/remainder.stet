@@ -97,7 +97,6 @@ proof fn Independence.removing_leader(self, log: [Action], x: Action) {
   claim @is_prefix([x], log) == @can_lead(log, x)
   claim if @can_lead(log, x) { @equivalent([x] + rest, log) and rest.size == log.size - 1 }
 
-  @reflexive(log)
   @grow_prefix(log, [], log, x)
   if @can_lead(log, x) {
     @move_to_front(log, x)

@@ -32,20 +32,14 @@ fn Independence.camps(self, logs: [List<Action>]) -> List<List<Action>> {
 
   var groups = Heap<Group<Action>>()
   for at, log in logs {
-    invariant @are_groups(groups.unordered(), logs)
     invariant every done in 0..at { @is_grouped(logs[done], groups.unordered()) }
 
-    proof {
-      @log_is_camp(logs, at)
-      @prefix_of_joined(log, [])
-    }
-
+    proof @prefix_of_joined(log, [])
     groups.push(Group { camps: [log], longest: log.size }, is_shorter)
   }
 
   // The two shortest go first, so that a long log isn't compared with each of many short ones.
   loop {
-    invariant @are_groups(groups.unordered(), logs)
     invariant every log in logs { @is_grouped(log, groups.unordered()) }
     decreases groups.size
 
@@ -106,7 +100,6 @@ fn without_merged<Action: Key + Copy + Owned>(
 
   for position, log in logs {
     invariant rests.size == position
-    invariant every n, rest in rests { rest == without_each(logs[n], merged) }
 
     var rest = List<Action>(), dropped = Map<Action, Int>()
     proof without_each_of_none(merged)

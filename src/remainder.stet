@@ -57,13 +57,7 @@ fn Remainder.extend(edit self, actions: [Action]) {
   @is_removed.reserve(actions.size)
   @last_copy.reserve(actions.size)
   @next_copy.reserve(actions.size)
-  for at, action in actions {
-    invariant @sequence() == (old self).sequence() + actions[..at],
-      identical(@independence, old @independence)
-    invariant @remaining() == (old self).remaining() + actions[..at]
-
-    @push(action)
-  }
+  for action in actions { @push(action) }
 }
 
 fn Remainder.push(edit self, action: Action) {

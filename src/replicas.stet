@@ -25,11 +25,7 @@ pub fn Independence.merge(self, histories: [Trace<Action, Kind>]) -> Merge<Actio
   (added, held_back) = @merge_in_camps(branches)
   proof @merge_after(logs, shared, branches, added, held_back)
   var parts = List<Trace<Action, Kind>>()
-  for part in take held_back {
-    invariant @made_all(parts)
-
-    parts.push(@trace(part))
-  }
+  for part in take held_back { parts.push(@trace(part)) }
 
   Merge { merged: @trace(shared + added), held_back: parts }
 }
@@ -80,12 +76,13 @@ fn Independence.merge_in_pairs(self, logs: [List<Action>]) -> (List<Action>, Lis
   for position in 0..logs.size {
     invariant chosen.beginnings.size == position, held_back.size == position
     invariant every at, part in held_back { @keeps(logs[at], logs, chosen.beginnings[at], part) }
+
+    // What's merged so far conflicts with no log, so the next beginning can join it.
     invariant @is_undisputed(merged, logs), @is_least_extension(merged, chosen.beginnings)
 
     (beginning, rest) = @hold_back(logs, position)
     overlap = @overlap(beginning, merged)
     proof {
-      @begins_kept(logs[position], logs, beginning, rest, [])
       @add_undisputed(logs, position, merged, beginning, overlap)
       @extend_one_more(chosen.beginnings, merged, beginning, merged + overlap.left_rest)
     }
