@@ -25,16 +25,6 @@ fn confirm_emptying(title: Str, order: [Int]) {
   })
 }
 
-// Copying the trace for each of a million actions would take minutes.
-fn confirm_joining() {
-  digits = Independence<Int, Int>.of_rule(last_digit, are_different)
-  confirm_within(promised_limit, "ten times as many, joined one at a time", () => {
-    var work = digits.trace([])
-    for n in 0..10 * size { work = work.concat(digits.trace([n])) }
-    work.size() == 10 * size
-  })
-}
-
 // The rest tries other traces, made in one order and emptied in another.
 type Dependence = within_kinds | none_at_all
 type Order = by_round | by_kind | by_kind_backward | at_random
@@ -100,7 +90,6 @@ fn main() {
   }
 
   Console.print("The numbers below {size}")
-  confirm_joining()
   confirm_emptying("in order", List.filled_by(size, n => n))
   confirm_emptying("each round backward", List.filled_by(size, n => n / 10 * 10 + 9 - n % 10))
 }

@@ -1,0 +1,12 @@
+// Joins a million actions one at a time. Copying the trace for each would take minutes.
+import traces { Independence, itself }
+import ./limits { confirm_within }
+
+fn main() {
+  independence = Independence<Int, Int>.of_pairs(itself, [])
+  confirm_within(10s, "concat", () => {
+    var work = independence.trace([])
+    for n in 0..1_000_000 { work = work.concat(independence.trace([n])) }
+    work.size() == 1_000_000
+  })
+}
