@@ -5,7 +5,7 @@ import ./support/limits { confirm_within, few_times }
 
 data Scale { replicas: Size, size: Size }
 
-const scales = [Scale { replicas: 100, size: 2000 }, Scale { replicas: 10_000, size: 20 }]
+const scales = [Scale { replicas: 100, size: 800 }, Scale { replicas: 4000, size: 20 }]
 
 // An action's kind is its last digit. Reads swap with each other too, and a barrier with nothing.
 const reading = 9

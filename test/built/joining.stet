@@ -1,6 +1,6 @@
 // Joins a million actions one at a time. Copying the trace for each would take minutes.
 import traces { Independence, itself }
-import ./limits { confirm_within }
+import ../support/limits { confirm_within }
 
 fn main() {
   independence = Independence<Int, Int>.of_pairs(itself, [])

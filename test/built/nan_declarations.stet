@@ -1,6 +1,6 @@
 // A declaration that stores a NaN isn't `==` to itself, which shouldn't make its calls slow.
 import traces { Independence, Trace, itself }
-import ./support/limits { confirm_within, few_times }
+import ../support/limits { confirm_within, few_times }
 
 const promised_limit = 10s
 const nan = 0.0 / 0.0
