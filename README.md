@@ -115,7 +115,7 @@ Make the traces that you combine from one `Independence`, and make a call on a l
 
 For n actions of k different kinds, a call takes O(n k) time and O(n) memory, apart from sorting the rounds. For `translate`, k counts the new kinds too. So keep amounts and timestamps out of a kind. A million actions of ten kinds take about a tenth of a second, but 100,000 actions that are each a kind of their own can take ten seconds.
 
-A call on a list takes at most that time for each two of its histories, however much is held back. `settle` takes it once for each history, counting what's settled so far among the actions. If all the histories agree, or all but one, `merge` and `clashes` take a few times as long as `settle`. A hundred histories of 100,000 numbers merge in about two seconds, even beside one that's empty or in conflict.
+A call on a list takes at most that time for each two of its histories, however much is held back. `settle` takes it once for each history, counting what's settled so far among the actions. If all the histories agree, or all but one, `merge` and `clashes` take a few times as long as `settle`, or about ten times if that can reject nearly everything at once. A hundred histories of 100,000 numbers merge in about two seconds, even beside one that's empty or in conflict.
 
 To work through a trace as a scheduler does, call `remove_first` for each finished action, in any order that's allowed. Don't use `strip_prefix`, which goes through the whole trace each time. The first removal indexes the trace, in O(n) time and memory. From then on one takes O(k) time on average, even if it's refused or you `push` in between. Emptying 100,000 actions of ten kinds takes about 30 ms. `rounds()` still goes through all that's left, so call it once and not after each removal.
 
