@@ -1,7 +1,7 @@
 // Runs each call on logs of a million events, in orders that are far apart. A call that took
 // quadratic time would go over its limit.
 import traces { Independence, Trace, itself }
-import ./support/limits { confirm_within }
+import ./support/limits { confirm_within, promised_limit }
 
 const workers = 10
 const steps = 100_000
@@ -9,9 +9,6 @@ const size = workers * steps
 
 // A call takes well under a second, and a quadratic one would take many minutes.
 const cpu_limit = 15s
-
-// Translating, and the calls on many histories, are promised to take well under this.
-const promised_limit = 10s
 
 data Event { worker: Int, step: Int }
 Event is Ordered

@@ -2,7 +2,7 @@
 // pay for its size.
 import tasks
 import traces { Independence, Trace, itself }
-import ./support/limits { confirm_within }
+import ./support/limits { confirm_under, confirm_within }
 
 const kinds = 1000
 const trace_count = 10_000
@@ -15,18 +15,8 @@ const cpu_limit = 10s
 
 type Declaration = Independence<Int, Int>
 
-data WrongAnswer { call: Text }
-
 fn confirm(call: Str, is_right: concurrent fn() -> Bool) {
-  started = Clock.monotonic()
-  limits = tasks.Limits { cpu: :total(cpu_limit), memory: memory_limit }
-  is_confirmed = tasks.isolated(limits: limits, is_right) catch stop {
-    Log.line("{call} was stopped")
-    fail stop
-  }
-
-  if not is_confirmed { fail WrongAnswer { call } }
-  Console.print("  {call}: {(Clock.monotonic() - started).ms()} ms")
+  confirm_under(tasks.Limits { cpu: :total(cpu_limit), memory: memory_limit }, call, is_right)
 }
 
 // All of the traces are kept until the last is made.

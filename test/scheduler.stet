@@ -1,10 +1,9 @@
 // Empties long traces from the front, one action at a time, as a scheduler does.
 import random
 import traces { Independence, Trace }
-import ./support/limits { confirm_within }
+import ./support/limits { confirm_within, promised_limit }
 
 const size = 100_000
-const promised_limit = 10s
 
 fn last_digit(action: Int) -> Int { action % 10 }
 

@@ -1,8 +1,6 @@
 // Merges many histories that agree, along with one that's empty, behind or in conflict.
 import traces { Clash, Independence, Trace }
-import ../support/limits { confirm_within }
-
-const promised_limit = 10s
+import ../support/limits { confirm_within, promised_limit }
 
 type History = Trace<Int, Int>
 

@@ -1,8 +1,7 @@
 // A declaration that stores a NaN isn't `==` to itself, which shouldn't make its calls slow.
 import traces { Independence, Trace, itself }
-import ../support/limits { confirm_within, few_times }
+import ../support/limits { confirm_within, few_times, promised_limit }
 
-const promised_limit = 10s
 const nan = 0.0 / 0.0
 
 fn confirm_agreement<Action: Key + Copy + Owned + Ordered, Kind: Key + Copy + Owned>(

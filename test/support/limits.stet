@@ -1,11 +1,18 @@
 // Lets the scripts check a call's answer and its time together.
 import tasks
 
+// The calls that are given this limit are promised to take well under it.
+pub const promised_limit = 10s
+
 pub data WrongAnswer { call: Text }
 
 pub fn confirm_within(limit: Duration, call: Str, is_right: concurrent fn() -> Bool) {
+  confirm_under(tasks.Limits { cpu: :total(limit) }, call, is_right)
+}
+
+pub fn confirm_under(limits: tasks.Limits, call: Str, is_right: concurrent fn() -> Bool) {
   started = Clock.monotonic()
-  is_confirmed = tasks.isolated(limits: tasks.Limits { cpu: :total(limit) }, is_right) catch stop {
+  is_confirmed = tasks.isolated(limits: limits, is_right) catch stop {
     Log.line("{call} was stopped")
     fail stop
   }
