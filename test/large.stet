@@ -2,6 +2,7 @@
 // quadratic time would go over its limit.
 import traces { Independence, Trace, itself }
 import ./support/limits { confirm_within, promised_limit }
+import /tests/support/accesses { without_number }
 
 const workers = 10
 const steps = 100_000
@@ -148,19 +149,12 @@ fn confirm_each_shape(independence: Declaration) {
   confirm_conflicts(independence)
 }
 
-// An access is r or w, the letters of the keys that it touches, and a number.
-fn without_number(access: Text) -> Text { access.trim_chars(ascii_set("0123456789")) }
-
-fn accesses_swap(a: Text, b: Text) -> Bool {
-  (a.starts_with("r") and b.starts_with("r")) or not a.bytes[1..].any(key => b.bytes[1..].has(key))
-}
-
 fn sizes(parts: [Trace<Text, Text>]) -> List<Int> { parts.map(part => part.size()) }
 
 // Each of the first history's reads clashes with only the very last action of the second.
 fn confirm_replicas() {
   Console.print("\nThree replicas that share a million writes")
-  store = Independence<Text, Text>.of_rule(without_number, accesses_swap)
+  store = accesses.store()
   keys = "abcdefghij".char_list()
   shared = List.filled_by(size, at => "w{keys[at % keys.size]}{at}")
   histories = [
@@ -187,7 +181,7 @@ fn confirm_replicas() {
 
 fn confirm_blanking() {
   Console.print("\nA million writes whose numbers are set to 0")
-  store = Independence<Text, Text>.of_rule(without_number, accesses_swap)
+  store = accesses.store()
   keys = "abcdefghij".char_list()
   log = store.trace(List.filled_by(size, at => "w{keys[at % keys.size]}{at + 1}"))
   expected = List.filled(100_000, keys.map(key => "w{key}0"))

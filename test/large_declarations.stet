@@ -3,6 +3,7 @@
 import tasks
 import traces { Independence, Trace, itself }
 import ./support/limits { confirm_under, confirm_within }
+import /tests/support/functions { are_different, is_allowed }
 
 const kinds = 1000
 const trace_count = 10_000
@@ -50,10 +51,6 @@ fn confirm_each_call<Kind: Key + Copy + Owned>(title: Str, independence: Indepen
   confirm("starts_with", () => runs.all(run => run.starts_with(a)))
 }
 
-fn is_allowed(allowed: [List<Bool>], a: Int, b: Int) -> Bool { allowed[a][b] }
-
-fn are_different(a: Int, b: Int) -> Bool { a != b }
-
 fn look_up(kind_table: [Int], action: Int) -> Int { kind_table[action] }
 
 fn name_of(action: Int) -> Text { "kind {action}" }
@@ -61,13 +58,11 @@ fn name_of(action: Int) -> Text { "kind {action}" }
 // With a bare `names[action]` here and `name_of` in one program, the proofs run out of time.
 fn name_in(names: Frozen<List<Text>>, action: Int) -> Text { "{names[action]}" }
 
-fn names_differ(a: Text, b: Text) -> Bool { a != b }
-
 // This follows the advice in README.md.
 fn confirm_frozen_table() {
   Console.print("A frozen table of a million names")
   names = Frozen.of(List.filled_by(1_000_000, n => "name {n}"))
-  by_name = Independence<Int, Text>.of_rule(name_in(names, _), names_differ)
+  by_name = Independence<Int, Text>.of_rule(name_in(names, _), are_different)
   runs = List.filled(trace_count, by_name.trace([0, 1]))
   confirm_within(1s, "==", () => runs.all(run => run == by_name.trace([1, 0])))
 }

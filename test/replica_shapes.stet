@@ -2,6 +2,7 @@
 // as long as settling. This tries each way to agree, with each odd history, in each place.
 import traces { Independence }
 import ./support/limits { confirm_within, few_times }
+import /tests/support/functions { last_digit }
 
 data Scale { replicas: Size, size: Size }
 
@@ -10,8 +11,6 @@ const scales = [Scale { replicas: 100, size: 800 }, Scale { replicas: 4000, size
 // An action's kind is its last digit. Reads swap with each other too, and a barrier with nothing.
 const reading = 9
 const barrier = -1
-
-fn last_digit(action: Int) -> Int { action % 10 }
 
 fn declaration() -> Independence<Int, Int> {
   pairs = List.filled_by(100, n => (n / 10, n % 10)).filter(((a, b)) => a != b or a == reading)

@@ -2,12 +2,9 @@
 import random
 import traces { Independence, Trace }
 import ./support/limits { confirm_within, promised_limit }
+import /tests/support/functions { are_different, last_digit }
 
 const size = 100_000
-
-fn last_digit(action: Int) -> Int { action % 10 }
-
-fn are_different(a: Int, b: Int) -> Bool { a != b }
 
 fn confirm_emptying(title: Str, order: [Int]) {
   digits = Independence<Int, Int>.of_rule(last_digit, are_different)

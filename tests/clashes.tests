@@ -1,6 +1,6 @@
 import random
 import traces { Clash, TiedKeys }
-import ./accesses { histories, store }
+import ./support/accesses { histories, store }
 import ./replica_model { random_replicas }
 
 fn listed(clashes: [Clash<Text>]) -> Text {

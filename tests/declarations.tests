@@ -4,6 +4,7 @@ import runtime
 import sim
 import tasks
 import traces { Independence, Trace, itself }
+import ./support/functions { are_different, nan }
 
 type Declaration = Independence<Int, Int>
 
@@ -116,8 +117,6 @@ fn is_above(action: Int, limit: F64) -> Int {
 // Machines can work at the same time if they're far apart. A position that isn't known is a NaN.
 fn are_far(positions: [F64], a: Int, b: Int) -> Bool { (positions[a] - positions[b]).abs() > 1.0 }
 
-const nan = 0.0 / 0.0
-
 test "traces of a declaration that stores a NaN are equal to themselves, and combine" {
   declaration = each(
     Declaration.of_rule(itself, are_apart(_, _, nan)),
@@ -213,8 +212,6 @@ fn kind_in(kinds: [Small; 3], _unused: F64, action: Int) -> Int { kinds[action] 
 fn is_not(dependent: (Small, Small), _unused: F64, a: Int, b: Int) -> Bool {
   a != dependent.0 or b != dependent.1
 }
-
-fn are_different(a: Int, b: Int) -> Bool { a != b }
 
 fn are_neighbors(a: Int, b: Int) -> Bool { (a - b).abs() == 1 }
 

@@ -2,6 +2,7 @@
 import random
 import traces { Independence }
 import ./long_model { Log, Model }
+import ./support/functions { is_allowed }
 
 // Each kind has this many different actions.
 const actions_per_kind = 3
@@ -9,8 +10,6 @@ const actions_per_kind = 3
 data Case { model: Model, independence: Independence<Int, Int>, left: Log, right: Log }
 
 fn kind_of(action: Int) -> Int { action / actions_per_kind }
-
-fn is_allowed(allowed: [List<Bool>], a: Int, b: Int) -> Bool { allowed[a][b] }
 
 pub fn random_declaration(edit rng: random.Rng) -> (Model, Independence<Int, Int>) {
   kinds = rng.between(1, if rng.chance(0.5) { 8 } else { 40 })

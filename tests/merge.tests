@@ -1,8 +1,9 @@
 import random
 import traces { Independence }
-import ./accesses { histories, store, written }
+import ./support/accesses { histories, store, written }
 import ./model { Sequence, World }
 import ./replica_model { random_crowd, random_replicas }
+import ./support/functions { are_different, last_digit }
 
 fn expect_merged(logs: [Str], merged: Str, held_back: List<Text>) {
   merge = store().merge(histories(logs))
@@ -33,10 +34,6 @@ test "nothing is held back without a conflict" {
   expect_merged(["wx1 wx2"], "wx1 wx2", [""])
   expect_merged([], "", [])
 }
-
-fn last_digit(action: Int) -> Int { action % 10 }
-
-fn are_different(a: Int, b: Int) -> Bool { a != b }
 
 test "a history that's only behind can still be in dispute" {
   digits = Independence<Int, Int>.of_rule(last_digit, are_different)

@@ -1,4 +1,4 @@
-import ./accesses { histories, store, written }
+import ./support/accesses { histories, store, written }
 import ./replica_model { random_replicas }
 
 fn expect_settled(logs: [Str], settled: Str, rejected: List<Text>) {

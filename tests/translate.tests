@@ -1,12 +1,10 @@
 import traces { Independence, TiedKeys, Trace, itself }
-import ./accesses { histories, store, written }
+import ./support/accesses { histories, store, without_number, written }
 import ./declarations { expect_mix_up }
 
 fn history(log: Str) -> Trace<Text, Text> { histories([log])[0] }
 
 fn nothing_swaps() -> Independence<Text, Text> { Independence.of_pairs(itself, []) }
-
-fn without_number(action: Text) -> Text { action.trim_chars(ascii_set("0123456789")) }
 
 fn blanked(log: Str) -> Trace<Text, Text> {
   history(log).translate(action => "{without_number(action)}0", store())

@@ -1,12 +1,9 @@
 // Merges many histories that agree, along with one that's empty, behind or in conflict.
 import traces { Clash, Independence, Trace }
 import ../support/limits { confirm_within, promised_limit }
+import /tests/support/functions { are_different, last_digit }
 
 type History = Trace<Int, Int>
-
-fn last_digit(action: Int) -> Int { action % 10 }
-
-fn are_different(a: Int, b: Int) -> Bool { a != b }
 
 fn numbers_below(end: Int) -> List<Int> { List.filled_by(end, n => n) }
 

@@ -1,8 +1,7 @@
 // A declaration that stores a NaN isn't `==` to itself, which shouldn't make its calls slow.
 import traces { Independence, Trace, itself }
 import ../support/limits { confirm_within, few_times, promised_limit }
-
-const nan = 0.0 / 0.0
+import /tests/support/functions { are_different, nan }
 
 fn confirm_agreement<Action: Key + Copy + Owned + Ordered, Kind: Key + Copy + Owned>(
   histories: [Trace<Action, Kind>],
@@ -59,8 +58,6 @@ type Place = in_table | in_rule | in_kind_of | in_kind_of_pairs
 fn kind_of(action: Int) -> Int { action % 10_000 }
 
 fn kind_with(_unused: F64, action: Int) -> Int { kind_of(action) }
-
-fn are_different(a: Int, b: Int) -> Bool { a != b }
 
 fn differ_with(_unused: F64, a: Int, b: Int) -> Bool { a != b }
 

@@ -2,13 +2,13 @@
 // letters of the keys that it touches, and a number that isn't part of its kind.
 import traces { Independence, Trace }
 
-fn kind_of(action: Text) -> Text { action.trim_chars(ascii_set("0123456789")) }
+pub fn without_number(action: Text) -> Text { action.trim_chars(ascii_set("0123456789")) }
 
 fn are_independent(a: Text, b: Text) -> Bool {
   (a.starts_with("r") and b.starts_with("r")) or not a.bytes[1..].any(key => b.bytes[1..].has(key))
 }
 
-pub fn store() -> Independence<Text, Text> { Independence.of_rule(kind_of, are_independent) }
+pub fn store() -> Independence<Text, Text> { Independence.of_rule(without_number, are_independent) }
 
 // Spaces separate the actions of each history.
 pub fn histories(logs: [Str]) -> List<Trace<Text, Text>> {

@@ -1,0 +1,9 @@
+// Small functions that many tests and scripts make their declarations from.
+
+pub const nan = 0.0 / 0.0
+
+pub fn last_digit(action: Int) -> Int { action % 10 }
+
+pub fn are_different<Kind: Equal>(a: Kind, b: Kind) -> Bool { a != b }
+
+pub fn is_allowed(allowed: [List<Bool>], a: Int, b: Int) -> Bool { allowed[a][b] }
