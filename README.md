@@ -173,6 +173,6 @@ src/meaning.stet defines the proofs' terms, proved.stet has the laws about sever
 - Which declarations are equal, and that traces of one declaration, or of equal ones, combine without a panic (tests/declarations.tests).
 - Exactly which declarations that store NaNs can be mixed (the same file).
 - Translating actions into another type (tests/translate.tests).
-- Speed. test/large.stet gives calls on a million actions a CPU limit, with repeated actions, a kind that's independent of itself, and conflicts that hold back up to a million actions of each history. test/large_declarations.stet limits the time and memory of many short traces of one large declaration. test/many_replicas.sh and test/replica_shapes.stet time up to 10,000 histories with one odd one, test/nan_declarations.sh times calls with and without a NaN, and test/scheduler.stet empties long traces. None measures a long trace's memory, or how time grows with the number of kinds in a trace.
+- Speed. test/large.stet gives calls on a million actions a CPU limit, with repeated actions, a kind that's independent of itself, and conflicts that hold back up to a million actions of each history. test/large_declarations.stet limits the time and memory of many short traces of one large declaration. test/built/many_replicas.stet and test/replica_shapes.stet time up to 10,000 histories with one odd one, test/built/nan_declarations.stet times calls with and without a NaN, and test/scheduler.stet empties long traces. None measures a long trace's memory, or how time grows with the number of kinds in a trace.
 
 The tests also compare the package with two models, for declarations by pairs and by a rule. One lists every reordering of up to seven actions, and the other handles 200 actions of 40 kinds. The second also merges up to twelve shorter histories, settles up to five and finds their clashes, and follows a trace through removals and additions. Both check translations from one random declaration to another.

@@ -115,7 +115,7 @@ pub fn Trace.concat(self, next: Trace<Action, Kind>) -> Trace<Action, Kind> {
 
   @check_same_independence(next)
 
-  // allow(repeated-copy): test/joining.sh checks that a build drops it from `a = a.concat(b)`.
+  // allow(repeated-copy): a build drops it from `a = a.concat(b)`. See test/built/joining.stet.
   var joined = self
   joined.log.extend(next.order().actions())
   joined

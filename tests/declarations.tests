@@ -1,10 +1,8 @@
 // When two declarations are the same, and what that means for their traces.
 import random
-import runtime
-import sim
-import tasks
 import traces { Independence, Trace, itself }
 import ./support/functions { are_different, nan }
+import ./support/refusals { combine_every_way, expect_list_refused, expect_refused }
 
 type Declaration = Independence<Int, Int>
 
@@ -54,48 +52,13 @@ fn groups() -> List<List<Declaration>> {
   ]
 }
 
-type Call =
-  | concat
-  | starts_with
-  | strip_prefix
-  | common_prefix
-  | common_extension
-  | merge
-  | clashes
-  | settle
-
-fn combine(call: Call, a: Trace<Int, Int>, b: Trace<Int, Int>) {
-  match call {
-    :concat => _ = a.concat(b)
-    :starts_with => _ = a.starts_with(b)
-    :strip_prefix => _ = a.strip_prefix(b)
-    :common_prefix => _ = a.common_prefix(b)
-    :common_extension => _ = a.common_extension(b)
-    :merge => _ = a.independence.merge([a, b])
-    :clashes => _ = a.independence.clashes([a, b])
-    :settle => _ = a.independence.settle([a, b])
-  }
-}
-
-pub fn expect_mix_up(call: concurrent fn()) {
-  sim.allow_panics(1)
-  expect tasks.isolated(call) fails tasks.StopReport { reason: :panic, .. }
-  expect runtime.last_stop()?.message
-    == "these traces were made from different declarations of independence"
-}
-
-fn expect_refused(a: Trace<Int, Int>, b: Trace<Int, Int>) {
-  expect a != b
-  for call in Call.all { expect_mix_up(() => combine(call, a, b)) }
-}
-
 test "a declaration that's made again is the same, and its traces combine" {
   group = each(0..groups().size)
   for first in groups()[group] {
     for second in groups()[group] {
       (a, b) = (first.trace([0, 1, 2]), second.trace([0, 1, 2]))
       expect first == second and a == b
-      for call in Call.all { combine(call, a, b) }
+      combine_every_way(a, b)
     }
   }
 }
@@ -124,7 +87,7 @@ test "traces of a declaration that stores a NaN are equal to themselves, and com
   )
   (a, b) = (declaration.trace([0, 1]), declaration.trace([0, 1]))
   expect a == b and a != declaration.trace([1, 0])
-  for call in Call.all { combine(call, a, b) }
+  combine_every_way(a, b)
   expect a.rounds() == [[0], [1]]
 }
 
@@ -167,17 +130,7 @@ test "declarations that store 0.0 and -0.0 count as the same" {
   a = Declaration.of_rule(itself, are_apart(_, _, 0.0)).trace([0, 1])
   b = Declaration.of_rule(itself, are_apart(_, _, -0.0)).trace([1, 0])
   expect a == b
-  for call in Call.all { combine(call, a, b) }
-}
-
-fn expect_list_refused(declaration: Declaration, histories: [Trace<Int, Int>]) {
-  expect_mix_up(() => { _ = declaration.merge(histories) })
-  expect_mix_up(() => { _ = declaration.clashes(histories) })
-  expect_mix_up(() => {
-    _ = declaration.clashes_by(histories, itself) catch _ {}
-  })
-
-  expect_mix_up(() => { _ = declaration.settle(histories) })
+  combine_every_way(a, b)
 }
 
 test "a history of another declaration is refused wherever it is in a list, even alone" {

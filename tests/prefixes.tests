@@ -1,4 +1,4 @@
-import ./letters { letters }
+import ./support/letters { letters }
 import ./model { DeclaredBy, Sequence, World, all_sequences }
 
 test "a prefix needn't be at the front of the log" {

@@ -1,7 +1,7 @@
 import random
 import traces { Trace, itself }
-import ./letters { letters }
-import ./long_logs { random_declaration }
+import ./support/letters { letters }
+import ./support/random_declarations { random_declaration }
 import ./model { Action, Sequence, World }
 
 test "an action can be removed past those that it can swap with, and only once" {

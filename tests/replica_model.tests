@@ -2,7 +2,7 @@
 // grows a beginning one action at a time, and doesn't call the package.
 import random
 import traces { Clash, Independence, Trace }
-import ./long_logs { random_declaration }
+import ./support/random_declarations { random_declaration }
 import ./long_model { Log, Model }
 
 pub data Replicas { model: Model, independence: Independence<Int, Int>, logs: List<Log> }

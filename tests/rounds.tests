@@ -1,5 +1,5 @@
 import traces { Independence, TiedKeys, itself }
-import ./letters { letters }
+import ./support/letters { letters }
 import ./model { DeclaredBy, Sequence, World, all_sequences }
 
 fn rounds_of(text: Str) -> Text {

@@ -1,6 +1,6 @@
 import traces { Independence, TiedKeys, Trace, itself }
 import ./support/accesses { histories, store, without_number, written }
-import ./declarations { expect_mix_up }
+import ./support/refusals { expect_mix_up }
 
 fn history(log: Str) -> Trace<Text, Text> { histories([log])[0] }
 

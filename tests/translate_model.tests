@@ -1,7 +1,7 @@
 // Checks `translate` with both models, between any two declarations.
 import random
 import traces { TiedKeys, itself }
-import ./long_logs { random_declaration }
+import ./support/random_declarations { random_declaration }
 import ./model { Action, Sequence, World }
 
 test "every order gets the model's translation, or the same failure" (

@@ -1,4 +1,5 @@
 // Joins a million actions one at a time. Copying the trace for each would take minutes.
+// Only an optimized build drops that copy from `a = a.concat(b)`.
 import traces { Independence, itself }
 import ../support/limits { confirm_within }
 
