@@ -171,7 +171,7 @@ src/meaning.stet defines the proofs' terms, proved.stet has the laws about sever
 
 ## What's only tested
 - Which declarations are equal, and that traces of one declaration, or of equal ones, combine without a panic (tests/declarations.tests).
-- Exactly which declarations that store NaNs can be mixed (the same file).
+- Exactly which declarations that store NaNs can be mixed (tests/nan_mixing.tests).
 - Translating actions into another type (tests/translate.tests).
 - Speed. test/large.stet gives calls on a million actions a CPU limit, with repeated actions, a kind that's independent of itself, and conflicts that hold back up to a million actions of each history. test/large_declarations.stet limits the time and memory of many short traces of one large declaration. test/built/many_replicas.stet and test/replica_shapes.stet time up to 10,000 histories with one odd one, test/built/nan_declarations.stet times calls with and without a NaN, and test/scheduler.stet empties long traces. None measures a long trace's memory, or how time grows with the number of kinds in a trace.
 

@@ -27,9 +27,3 @@ test "a rule has to hold in both orders" {
   expect numbers.can_swap(1, 1)
   expect not numbers.can_swap(1, 2) and not numbers.can_swap(2, 1)
 }
-
-test "the same pairs make an equal declaration, however they're listed" {
-  letters = Independence<Char, Char>.of_pairs(itself, [('a', 'b'), ('c', 'd')])
-  expect letters == Independence<Char, Char>.of_pairs(itself, [('d', 'c'), ('a', 'b'), ('a', 'b')])
-  expect letters != Independence<Char, Char>.of_pairs(itself, [('a', 'b')])
-}
