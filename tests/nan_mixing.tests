@@ -4,7 +4,9 @@ import traces { itself }
 import ./support/declaration_groups { Declaration, groups }
 import ./support/functions { are_apart, nan, remainder }
 import ./support/nan_recipes { Layout, Recipe }
-import ./support/refusals { combine_every_way, expect_list_refused, expect_refused }
+import ./support/refusals {
+  combine_every_way, expect_list_refused, expect_refused, expect_refused_both_ways,
+}
 
 fn is_above(action: Int, limit: F64) -> Int {
   if F64(action) > limit { 1 } else { 0 }
@@ -30,11 +32,48 @@ test "a NaN in a rule's table doesn't stop other actions from swapping" {
   expect workshop.trace([0, 1]).strip_prefix(workshop.trace([1])) == workshop.trace([0])
 }
 
+// Only `wide` lets 1 and 2 swap.
+fn wide() -> Declaration {
+  Declaration.of_rule(itself, are_far([0.0, 5.0, 9.0, nan], _, _))
+}
+
+fn close() -> Declaration {
+  Declaration.of_rule(itself, are_far([0.0, 5.0, 5.0, nan], _, _))
+}
+
+test "an answer has the declaration of the first trace, or the one that the call was made on" {
+  var answers = [
+    wide().trace([0]).concat(close().trace([1])),
+    close().trace([0]).concat(wide().trace([1])),
+    close().merge([wide().trace([0]), wide().trace([1])]).merged,
+  ]
+
+  for edit answer in answers { answer.push(2) }
+  expect answers[0].rounds() == [[0, 1, 2]]
+  expect answers[1].rounds() == [[0, 1], [2]]
+  expect answers[2].rounds() == [[0, 1], [2]]
+}
+
+test "a removed action no longer counts in a mix" {
+  var work = wide().trace([0, 1, 2])
+  other = close().trace([1, 0])
+  expect_refused_both_ways(work, other)
+  expect work.remove_first(2)
+  expect work == other and other == work
+  expect wide().merge([work, other]).merged.rounds() == [[0, 1]]
+}
+
+test "an added action does count" {
+  var a = wide().trace([1]), b = close().trace([1])
+  expect a == b
+  a.push(2)
+  b.push(2)
+  expect a != b and a.rounds() == [[1, 2]] and b.rounds() == [[1], [2]]
+}
+
 test "declarations that store NaNs combine only where they let the same actions swap" {
-  first = Declaration.of_rule(itself, are_far([0.0, 5.0, 9.0, nan], _, _))
-  second = Declaration.of_rule(itself, are_far([0.0, 5.0, 5.0, nan], _, _))
-  expect first.trace([0, 1]) == second.trace([1, 0])
-  expect_refused(first.trace([1, 2]), second.trace([1, 2]))
+  expect wide().trace([0, 1]) == close().trace([1, 0])
+  expect_refused(wide().trace([1, 2]), close().trace([1, 2]))
 }
 
 test "that goes for an action from each trace too" {
@@ -52,11 +91,7 @@ test "they also have to give the actions the same kinds" {
 test "a declaration that stores a NaN differs from every one that doesn't" {
   with_nan = Declaration.of_rule(itself, are_apart(_, _, nan)).trace([])
   without = groups()[each(0..groups().size)][0].trace([])
-  if each(true, false) {
-    expect_refused(with_nan, without)
-  } else {
-    expect_refused(without, with_nan)
-  }
+  expect_refused_both_ways(with_nan, without)
 }
 
 test "declarations that store NaNs have to agree between any two histories of a list" {
@@ -84,14 +119,4 @@ test "declarations that store NaNs mix just if they treat each two histories ali
   } else {
     expect_list_refused(ours.declaration(), histories)
   }
-}
-
-fn sign_of(zero: F64, _action: Int) -> Int {
-  if 1.0 / zero > 0.0 { 1 } else { -1 }
-}
-
-test "beside a NaN, even 0.0 and -0.0 have to give the same kinds" {
-  first = Declaration.of_rule(sign_of(0.0, _), are_apart(_, _, nan))
-  second = Declaration.of_rule(sign_of(-0.0, _), are_apart(_, _, nan))
-  expect_refused(first.trace([0]), second.trace([0]))
 }

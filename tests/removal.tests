@@ -1,5 +1,6 @@
 import random
-import traces { Trace, itself }
+import traces { Independence, Trace, itself }
+import ./support/functions { are_different, last_digit }
 import ./support/letters { letters }
 import ./support/random_declarations { random_declaration }
 import ./model { Action, Sequence, World }
@@ -18,6 +19,25 @@ test "removing from a copy leaves the original as it was" {
   var other = copy work
   expect other.remove_first('a') and other == letters("crrr")
   expect work == letters("acrrr") and work.remove_first('a')
+}
+
+test "merging and its clashes go by what's left after a removal" {
+  digits = Independence<Int, Int>.of_rule(last_digit, are_different)
+  var histories = [digits.trace([0, 10, 1, 11, 2]), digits.trace([20, 1])]
+  var disputed: List<Int> = [0, 10]
+  if each(false, true) {
+    expect histories[0].remove_first(0)
+    disputed = [10]
+  }
+
+  merge = digits.merge(histories)
+  expect merge.merged.actions() == [1, 2, 11]
+  expect merge.held_back.map(part => part.actions()) == [disputed, [20]]
+
+  clashes = digits.clashes(histories)
+  expect clashes.map(c => (c.position, c.action, c.other_position, c.other_action))
+    == [(0, disputed[0], 1, 20), (1, 20, 0, disputed[0])]
+  expect digits.clashes_by(histories, action => -action) == clashes
 }
 
 test "an action is removed just if some reordering begins with it, and can be put back" (

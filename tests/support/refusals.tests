@@ -12,6 +12,7 @@ type Call =
   | common_extension
   | merge
   | clashes
+  | clashes_by
   | settle
 
 fn combine(call: Call, a: Trace<Int, Int>, b: Trace<Int, Int>) {
@@ -23,6 +24,7 @@ fn combine(call: Call, a: Trace<Int, Int>, b: Trace<Int, Int>) {
     :common_extension => _ = a.common_extension(b)
     :merge => _ = a.independence.merge([a, b])
     :clashes => _ = a.independence.clashes([a, b])
+    :clashes_by => _ = a.independence.clashes_by([a, b], itself) catch _ {}
     :settle => _ = a.independence.settle([a, b])
   }
 }
@@ -52,4 +54,9 @@ pub fn expect_list_refused(declaration: Independence<Int, Int>, histories: [Trac
   })
 
   expect_mix_up(() => { _ = declaration.settle(histories) })
+}
+
+pub fn expect_refused_both_ways(a: Trace<Int, Int>, b: Trace<Int, Int>) {
+  expect_refused(a, b)
+  expect_refused(b, a)
 }
