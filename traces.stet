@@ -27,9 +27,9 @@ pub type Trace<Action: Key + Copy + Owned, Kind: Key + Copy + Owned> {
 }
   claim if @front is some(front) {
     identical(front.independence, @independence)
-      and front.kinds.size <= @log.size
-      and front.sequence() == @log[..front.kinds.size]
-      and @removed == front.kinds.size - front.remaining().size
+      and front.given_count() <= @log.size
+      and front.sequence() == @log[..front.given_count()]
+      and @removed == front.given_count() - front.remaining().size
   } else {
     @removed == 0
   }
@@ -91,14 +91,14 @@ pub fn Trace.remove_first(edit self, action: Action) -> Bool {
   claim identical(@independence, old @independence)
 
   var front = @front.take() else Box.of(Remainder { independence: @independence })
-  front.extend(@log[front.kinds.size..])
+  front.extend(@log[front.given_count()..])
   proof @independence.removing_leader(before, action)
   is_removed = front.remove_leading(action)
   if is_removed { @removed = Size(@removed + 1) }
 
   // Most of the log is always in use, so no call's time depends on how much has been removed.
   if @removed > @log.size / 2 {
-    @log = front.actions(@log)
+    @log = front.without_removed(@log)
     @removed = 0
   } else {
     @front = front

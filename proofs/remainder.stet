@@ -1,5 +1,19 @@
 part of traces
 
+spec fn Remainder.sequence(self) -> [Action] { @given.actions }
+
+spec fn is_next_copy<Action: Key + Copy + Owned>(sequence: [Action], at: Int, next: Int) -> Bool {
+  0 <= at < next < sequence.size
+    and sequence[next] == sequence[at]
+    and every between in at + 1..next { sequence[between] != sequence[at] }
+}
+
+// The position of an action's first copy that remains, or the end if there's none.
+spec fn Remainder.first_copy(self, action: Action) -> Int {
+  last = @last_copy.get(action) else return @sequence().size
+  min(@next_copy[last], @sequence().size)
+}
+
 // The actions before `end` that haven't been removed.
 spec fn kept<Action: Key + Copy + Owned>(
   sequence: [Action],

@@ -7,8 +7,8 @@ fn Trace.order(self) -> Order<Action> {
   claim result.actions() == @some_order()
 
   front = @front else return :borrowed(@log)
-  covered = front.kinds.size
-  :copied(front.actions(@log[..covered]) + @log[covered..])
+  covered = front.given_count()
+  :copied(front.without_removed(@log[..covered]) + @log[covered..])
 }
 
 fn Order.actions(self) -> [Action] {

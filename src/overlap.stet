@@ -60,7 +60,7 @@ fn Independence.overlap(self, left: [Action], right: [Action]) -> Overlap<Action
     }
   }
 
-  Overlap { shared, left_rest, right_rest: remainder.actions(right) }
+  Overlap { shared, left_rest, right_rest: remainder.without_removed(right) }
 }
 
 // Returns what follows `left` in its common extension with `right`, or none if they conflict.

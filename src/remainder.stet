@@ -8,8 +8,8 @@ type Remainder<Action: Key + Copy + Owned, Kind: Key + Copy + Owned> {
   given: ProofOnly<Given<Action>> = proof_only(Given { actions: [] }),
   kinds: List<Kind> = [],
   is_removed: List<Bool> = [],
-  // Each copy of an action links to the next. The last links back to the first that remains, or to
-  // the position after itself if none does.
+  // The copies of an action are removed in order, and those that remain form a ring. Each links to
+  // the next, and the last links back to the first, or to `no_copy` once all have been removed.
   last_copy: Map<Action, Size> = Map(),
   next_copy: List<Size> = [],
   // Everything before this position has been removed.
@@ -22,7 +22,8 @@ type Remainder<Action: Key + Copy + Owned, Kind: Key + Copy + Owned> {
   claim every at, action in @given.actions { @independence.kind(action) == some(@kinds[at]) }
   claim every action, last in @last_copy {
     @given.actions.get(last) == some(action)
-      and (@next_copy[last] > last or @given.actions[@next_copy[last]] == action)
+      and (@next_copy[last] == no_copy
+        or (@next_copy[last] <= last and @given.actions[@next_copy[last]] == action))
   }
   claim every at, action in @given.actions {
     @last_copy.get(action) is some(last)
@@ -37,16 +38,14 @@ type Remainder<Action: Key + Copy + Owned, Kind: Key + Copy + Owned> {
     }
   }
 
+// This is past every position that a list can have.
+const no_copy = Size.max_items()
+
 // Unlike those of a bare list in a ProofOnly, a record's actions are known to fit their type.
 data Given<Action> { actions: List<Action> }
 
-spec fn Remainder.sequence(self) -> [Action] { @given.actions }
-
-spec fn is_next_copy<Action: Key + Copy + Owned>(sequence: [Action], at: Int, next: Int) -> Bool {
-  0 <= at < next < sequence.size
-    and sequence[next] == sequence[at]
-    and every between in at + 1..next { sequence[between] != sequence[at] }
-}
+// How many actions it has been given, counting those that were removed.
+fn Remainder.given_count(self) -> Size { @kinds.size }
 
 fn Remainder.extend(edit self, actions: [Action]) {
   claim @sequence() == (old self).sequence() + actions,
@@ -65,16 +64,17 @@ fn Remainder.push(edit self, action: Action) {
     @remaining() == (old self).remaining() + [action]
   claim identical(@independence, old @independence)
 
-  at = @kinds.size
+  at = @given_count()
   proof kept_after_push(@sequence(), @is_removed, action, at)
   @kinds.push(@independence.kind_of(action))
   @given = proof_only(Given { actions: @given.actions + [action] })
   @is_removed.push(false)
   @next_copy.push(at)
 
+  // The new copy starts as a ring by itself, and goes between the last and the first of any others.
   last = replace(edit @last_copy.get_or_insert(action, at), at)
   first = replace(edit @next_copy[last], at)
-  if first <= last { @next_copy[at] = first }
+  if first != no_copy { @next_copy[at] = first }
 }
 
 // Removes an action if swaps can bring it to the front, and says whether they can.
@@ -85,22 +85,22 @@ fn Remainder.remove_leading(edit self, action: Action) -> Bool {
   claim @remaining() == if result { without_first(before, action) } else { before }
   claim identical(@independence, old @independence), @sequence() == (old self).sequence()
 
-  end = @kinds.size
-  last = @last_copy.get(action) else end
-  at = if last < end and @next_copy[last] <= last { @next_copy[last] } else { end }
-  proof @independence.leads_kept(@sequence(), @is_removed, action, at, end)
-  if at == end or not @search_up_to(at) { return false }
+  end = @given_count()
+  proof @independence.leads_kept(@sequence(), @is_removed, action, @first_copy(action), end)
+  last = @last_copy.get(action) else return false
+  first = @next_copy[last]
+  if first == no_copy or not @search_up_to(first) { return false }
 
-  proof remove_kept(@sequence(), @is_removed, action, at, end)
-  @is_removed[at] = true
-  @next_copy[last] = if at == last { last + 1 } else { @next_copy[at] }
+  proof remove_kept(@sequence(), @is_removed, action, first, end)
+  @is_removed[first] = true
+  @next_copy[last] = if first == last { no_copy } else { @next_copy[first] }
   while @start < end and @is_removed[@start] { @start += 1 }
   true
 }
 
 // Returns whether the action at a position is independent of all that remains before it.
 fn Remainder.search_up_to(edit self, at: Size) -> Bool {
-  require at < @kinds.size
+  require at < @given_count()
   claim result == @independence.can_pass(kept(@sequence(), @is_removed, at), @sequence()[at])
   claim @sequence() == (old self).sequence(), @is_removed == old @is_removed
 
@@ -116,7 +116,8 @@ fn Remainder.search_up_to(edit self, at: Size) -> Bool {
   reached >= at
 }
 
-fn Remainder.actions(self, sequence: [Action]) -> List<Action> {
+// Given the whole sequence, returns the actions that remain.
+fn Remainder.without_removed(self, sequence: [Action]) -> List<Action> {
   proved require sequence == @sequence()
   claim result == @remaining()
 
