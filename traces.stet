@@ -1,6 +1,9 @@
 // Sequences of actions that count as equal when independent neighbors are swapped. They're known
 // as Mazurkiewicz traces.
 //
+// This file has the calls that compare traces, combine two of them or give their rounds.
+// src/contents.stet has the type itself, and the calls that make or change one.
+//
 // Comparing traces of n actions and k different kinds takes O(n k) time and O(n) memory.
 
 pub module
@@ -8,31 +11,12 @@ pub module
 must only panic explicitly
 
 part src/independence, src/meaning, src/overlap, src/pairs, src/remainder, src/rounds
-part src/order, src/mixing, src/split, src/replicas, src/camps, src/clashes, src/translate
+part src/contents, src/mixing, src/split, src/replicas, src/camps, src/clashes, src/translate
 part proofs/swaps, proofs/leading, proofs/remainder, proofs/overlap
 part proofs/mixing
 part proofs/prefixes, proofs/extensions, proofs/rounds, proofs/canonical, proofs/ties
 part proofs/conflicts, proofs/split, proofs/merge, proofs/merge_laws, proofs/settle_laws
 part proofs/copies, proofs/camps, proofs/clashes, proofs/translate, proofs/translate_laws
-
-// A sequence of actions, up to swaps of independent neighbors. It keeps just one of its orders,
-// which callers aren't shown.
-pub type Trace<Action: Key + Copy + Owned, Kind: Key + Copy + Owned> {
-  pub readonly independence: Independence<Action, Kind>,
-  // Removed actions stay in the log for a while, and `front` says which they are. It doesn't cover
-  // what was added since `remove_first` was last called. So get the actions from `order`.
-  log: List<Action>,
-  front: Box<Remainder<Action, Kind>>? = none,
-  removed: Size = 0,
-}
-  claim if @front is some(front) {
-    identical(front.independence, @independence)
-      and front.given_count() <= @log.size
-      and front.sequence() == @log[..front.given_count()]
-      and @removed == front.given_count() - front.remaining().size
-  } else {
-    @removed == 0
-  }
 
 Trace<Action, Kind> is Equal {
   fn equals(self, other: Self) -> Bool {
@@ -42,69 +26,10 @@ Trace<Action, Kind> is Equal {
         and @independence.equivalent(@some_order(), other.some_order()))
 
     if not @has_same_independence(other) { return false }
-    overlap = @independence.overlap(@order().actions(), other.order().actions())
+    overlap = @independence.overlap_of(self, other)
     proof @independence.equivalent_if_all_shared(@some_order(), other.some_order(), overlap)
     overlap.left_rest.is_empty() and overlap.right_rest.is_empty()
   }
-}
-
-// Makes the trace of a sequence of actions.
-pub fn Independence.trace(self, take actions: List<Action>) -> Trace<Action, Kind> {
-  claim result.some_order() == actions, identical(result.independence, self)
-
-  Trace { independence: self, log: actions }
-}
-
-// The number of actions, counting repeats.
-pub fn Trace.size(self) -> Size {
-  claim result == @some_order().size
-
-  @log.size - @removed
-}
-
-pub fn Trace.is_empty(self) -> Bool {
-  claim result == (@size() == 0)
-
-  @log.size == @removed
-}
-
-// Adds an action at the end, in amortized constant time.
-pub fn Trace.push(edit self, take action: Action) {
-  claim @some_order() == (old self).some_order() + [action],
-    identical(@independence, old @independence)
-
-  @log.push(action)
-}
-
-// Removes an action from the front, if swaps can bring it there, and says whether it did. The first
-// call indexes the trace, and after that each takes amortized O(k) time.
-pub fn Trace.remove_first(edit self, action: Action) -> Bool {
-  spec before = (old self).some_order()
-
-  claim result == @independence.is_prefix([action], before)
-  claim if result {
-    @independence.equivalent([action] + @some_order(), before)
-  } else {
-    @some_order() == before
-  }
-
-  claim identical(@independence, old @independence)
-
-  var front = @front.take() else Box.of(Remainder { independence: @independence })
-  front.extend(@log[front.given_count()..])
-  proof @independence.removing_leader(before, action)
-  is_removed = front.remove_leading(action)
-  if is_removed { @removed = Size(@removed + 1) }
-
-  // Most of the log is always in use, so no call's time depends on how much has been removed.
-  if @removed > @log.size / 2 {
-    @log = front.without_removed(@log)
-    @removed = 0
-  } else {
-    @front = front
-  }
-
-  is_removed
 }
 
 // Returns this trace followed by another.
@@ -117,7 +42,7 @@ pub fn Trace.concat(self, next: Trace<Action, Kind>) -> Trace<Action, Kind> {
 
   // allow(repeated-copy): a build drops it from `a = a.concat(b)`. See test/built/joining.stet.
   var joined = self
-  joined.log.extend(next.order().actions())
+  joined.extend(next)
   joined
 }
 
@@ -127,7 +52,7 @@ pub fn Trace.starts_with(self, prefix: Trace<Action, Kind>) -> Bool {
   claim @has_same_independence(prefix)
 
   @check_same_independence(prefix)
-  overlap = @independence.overlap(prefix.order().actions(), @order().actions())
+  overlap = @independence.overlap_of(prefix, self)
   proof @independence.prefix_if_all_shared(prefix.some_order(), @some_order(), overlap)
   overlap.left_rest.is_empty()
 }
@@ -143,7 +68,7 @@ pub fn Trace.strip_prefix(self, prefix: Trace<Action, Kind>) -> Trace<Action, Ki
   claim @has_same_independence(prefix)
 
   @check_same_independence(prefix)
-  overlap = @independence.overlap(prefix.order().actions(), @order().actions())
+  overlap = @independence.overlap_of(prefix, self)
   proof @independence.prefix_if_all_shared(prefix.some_order(), @some_order(), overlap)
   if not overlap.left_rest.is_empty() { return none }
   @independence.trace(overlap.right_rest)
@@ -162,7 +87,7 @@ pub fn Trace.common_prefix(self, other: Trace<Action, Kind>) -> Trace<Action, Ki
   claim @has_same_independence(other)
 
   @check_same_independence(other)
-  overlap = @independence.overlap(@order().actions(), other.order().actions())
+  overlap = @independence.overlap_of(self, other)
   proof @independence.shared_is_greatest(@some_order(), other.some_order(), overlap)
   @independence.trace(overlap.shared)
 }
@@ -189,8 +114,8 @@ pub fn Trace.common_extension(self, other: Trace<Action, Kind>) -> Trace<Action,
 
   @check_same_independence(other)
   order = @order()
-  missing = try @independence.missing_from(order.actions(), other.order().actions())
-  @independence.trace(order.actions() + missing)
+  missing = try @independence.missing_from(order.slice(), other.order().slice())
+  @independence.trace(order.slice() + missing)
 }
 
 // Groups the actions into rounds that can each run together, with every action as early as its
@@ -204,7 +129,7 @@ pub fn Trace.rounds<Action: Key + Copy + Owned + Ordered, Kind: Key + Copy + Own
   // Nothing runs at the same time as an action that it depends on.
   claim every round in result { @independence.can_run_together(round) }
 
-  @independence.sorted_rounds(@order().actions(), itself)
+  @sorted_rounds(itself)
 }
 
 // A key didn't tell two different actions of one round apart, so they have no canonical order.
@@ -227,7 +152,7 @@ pub fn Trace.rounds_by<Action: Key + Copy + Owned, Kind: Key + Copy + Owned, Sor
     every round in result { @independence.can_run_together(round) }
   }
 
-  rounds = @independence.sorted_rounds(@order().actions(), key)
+  rounds = @sorted_rounds(key)
   proof @independence.ties_are_found(@some_order(), rounds, key)
   if rounds.any(round => has_tied_neighbors(round, key)) { fail TiedKeys {} }
   rounds

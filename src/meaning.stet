@@ -4,8 +4,8 @@ part of traces
 
 // The order that a trace happens to keep, for proofs outside this module.
 pub spec fn Trace.some_order(self) -> [Action] {
-  front = @front else return @log
-  front.remaining() + @log[front.given_count()..]
+  index = @index else return @log
+  index.remaining() + @log[index.given_count()..]
 }
 
 // What `can_swap` answers. The caller's own functions may panic, and a definition needs a value

@@ -38,7 +38,7 @@ fn Trace.has_same_independence(self, other: Trace<Action, Kind>) -> Bool {
   if @independence == other.independence { return true }
   @independence.stores_nan()
     and other.independence.stores_nan()
-    and @independence.agrees_with(other.independence, @order().actions() + other.order().actions())
+    and @independence.agrees_with(other.independence, @order().slice() + other.order().slice())
 }
 
 // This isn't a `require`, since importers would be warned at each call that its test runs a loop.
@@ -120,7 +120,7 @@ fn Independence.kinds_agree(
       seen.has(action) == any earlier in 0..at { histories[earlier].some_order().has(action) }
     }
 
-    seen.extend(history.order().actions())
+    seen.extend(history.order().slice())
   }
 
   seen.all(action => {
@@ -163,7 +163,7 @@ fn Independence.rules_agree(
 fn Independence.kinds_in(self, history: Trace<Action, Kind>) -> Set<Kind> {
   claim @has_kinds_in(history.some_order(), result)
 
-  Set.of(@kinds_of(history.order().actions()))
+  Set.of(@kinds_of(history.order().slice()))
 }
 
 fn Independence.rules_agree_among(

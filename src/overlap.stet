@@ -63,6 +63,14 @@ fn Independence.overlap(self, left: [Action], right: [Action]) -> Overlap<Action
   Overlap { shared, left_rest, right_rest: remainder.without_removed(right) }
 }
 
+fn Independence.overlap_of(
+  self,
+  left: Trace<Action, Kind>,
+  right: Trace<Action, Kind>,
+) -> Overlap<Action> {
+  @overlap(left.order().slice(), right.order().slice())
+}
+
 // Returns what follows `left` in its common extension with `right`, or none if they conflict.
 fn Independence.missing_from(self, left: [Action], right: [Action]) -> List<Action>? {
   claim (result is not none) == @compatible(left, right)

@@ -8,6 +8,7 @@ type Remainder<Action: Key + Copy + Owned, Kind: Key + Copy + Owned> {
   given: ProofOnly<Given<Action>> = proof_only(Given { actions: [] }),
   kinds: List<Kind> = [],
   is_removed: List<Bool> = [],
+  removed_count: Size = 0,
   // The copies of an action are removed in order, and those that remain form a ring. Each links to
   // the next, and the last links back to the first, or to `no_copy` once all have been removed.
   last_copy: Map<Action, Size> = Map(),
@@ -19,6 +20,7 @@ type Remainder<Action: Key + Copy + Owned, Kind: Key + Copy + Owned> {
 }
   claim @kinds.size == @given.actions.size, @is_removed.size == @given.actions.size
   claim @next_copy.size == @given.actions.size
+  claim @removed_count == @kinds.size - kept(@given.actions, @is_removed, @kinds.size).size
   claim every at, action in @given.actions { @independence.kind(action) == some(@kinds[at]) }
   claim every action, last in @last_copy {
     @given.actions.get(last) == some(action)
@@ -91,8 +93,13 @@ fn Remainder.remove_leading(edit self, action: Action) -> Bool {
   first = @next_copy[last]
   if first == no_copy or not @search_up_to(first) { return false }
 
-  proof remove_kept(@sequence(), @is_removed, action, first, end)
+  proof {
+    remove_kept(@sequence(), @is_removed, action, first, end)
+    one_copy_fewer(before, action, action)
+  }
+
   @is_removed[first] = true
+  @removed_count = Size(@removed_count + 1)
   @next_copy[last] = if first == last { no_copy } else { @next_copy[first] }
   while @start < end and @is_removed[@start] { @start += 1 }
   true

@@ -40,12 +40,12 @@ fn Independence.branches(
   claim @are_branches(logs, result.0, result.1), histories.size > 0 or result.0.size == 0
 
   first = histories.first() else return ([], [])
-  var shared = copy first.order().actions(), unshared = List<Action>()
+  var shared = copy first.order().slice(), unshared = List<Action>()
   var forks: List<Fork<Action>> = [Fork { lacking: 0, rest: [] }]
   for at in 1..histories.size {
     invariant @are_forks(logs[..at], shared, unshared, forks)
 
-    overlap = @overlap(shared, histories[at].order().actions())
+    overlap = @overlap(shared, histories[at].order().slice())
     proof @shorten_shared(logs[..at], shared, unshared, forks, overlap.shared, overlap.left_rest)
     if not overlap.left_rest.is_empty() { unshared = overlap.left_rest + unshared }
     forks.push(Fork { lacking: unshared.size, rest: overlap.right_rest })
@@ -144,7 +144,7 @@ pub fn Independence.settle(self, histories: [Trace<Action, Kind>]) -> Settlement
     invariant @are_turns(logs_of(histories)[..at], turns, logs_of(rejected))
     invariant turns.settled[at] == settled, @made_all(rejected)
 
-    split = @split(history.order().actions(), settled)
+    split = @split(history.order().slice(), settled)
     spec turns = Turns {
       accepted: turns.accepted + [split.shared + split.added],
       settled: turns.settled + [settled + split.added],

@@ -43,19 +43,33 @@ fn Independence.first_free_round(self, last_rounds: Map<Kind, Size>, kind: Kind)
   free
 }
 
-// Sorts each round. Actions whose keys tie stay in the order of the sequence.
-fn Independence.sorted_rounds<Action: Key + Copy + Owned, Kind: Key + Copy + Owned, SortKey: Ordered>(
+fn Trace.unsorted_rounds(self) -> List<List<Action>> {
+  claim @independence.are_rounds(@some_order(), result)
+
+  @independence.schedule(@order().slice())
+}
+
+// Sorts each round. Actions whose keys tie stay in the order that the trace keeps.
+fn Trace.sorted_rounds<Action: Key + Copy + Owned, Kind: Key + Copy + Owned, SortKey: Ordered>(
   self,
-  sequence: [Action],
   key: fn(Action) -> SortKey,
 ) -> List<List<Action>> {
-  claim @are_rounds(sequence, result)
-  claim every round in result { is_sorted_by(round, key) and @can_run_together(round) }
+  spec independence = @independence
+  spec sequence = @some_order()
 
-  rounds = @schedule(sequence).map(round => round.sorted_by(key))
-  prove every n, round in rounds { @can_run_together(round) } by {
-    @round_runs_together(sequence, n)
-    permutation_all_pairs(round, @in_round(sequence, n), (a, b) => @independent(a, b))
+  claim independence.are_rounds(sequence, result)
+  claim every round in result {
+    is_sorted_by(round, key) and independence.can_run_together(round)
+  }
+
+  rounds = @unsorted_rounds().map(round => round.sorted_by(key))
+  prove every n, round in rounds { independence.can_run_together(round) } by {
+    independence.round_runs_together(sequence, n)
+    permutation_all_pairs(
+      round,
+      independence.in_round(sequence, n),
+      (a, b) => independence.independent(a, b),
+    )
   }
 
   rounds

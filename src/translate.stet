@@ -30,8 +30,7 @@ pub fn Trace.translate<Action: Key + Copy + Owned, Kind: Key + Copy + Owned, New
     @independence.is_translation(@some_order(), translation, result.some_order())
   }
 
-  rounds =
-    @independence.schedule(@order().actions()).map(round => round.map(translation).sorted_by(key))
+  rounds = @unsorted_rounds().map(round => round.map(translation).sorted_by(key))
   proof {
     @independence.translated_rounds_replay(@some_order(), translation, rounds, key)
     @independence.translated_ties_are_found(@some_order(), translation, independence, rounds, key)
