@@ -10,10 +10,10 @@ pub module
 
 must only panic explicitly
 
-part src/independence, src/meaning, src/overlap, src/pairs, src/remainder, src/rounds
-part src/contents, src/mixing, src/split, src/replicas, src/camps, src/clashes, src/translate
-part proofs/swaps, proofs/leading, proofs/remainder, proofs/overlap
-part proofs/mixing
+part src/meaning, src/independence, src/pairs, src/mixing, src/doubts, src/exactness
+part src/contents, src/remainder, src/overlap, src/rounds, src/translate
+part src/split, src/replicas, src/camps, src/clashes
+part proofs/swaps, proofs/leading, proofs/remainder, proofs/overlap, proofs/mixing
 part proofs/prefixes, proofs/extensions, proofs/rounds, proofs/canonical, proofs/ties
 part proofs/conflicts, proofs/split, proofs/merge, proofs/merge_laws, proofs/settle_laws
 part proofs/copies, proofs/camps, proofs/clashes, proofs/translate, proofs/translate_laws

@@ -10,18 +10,6 @@ pub type Independence<Action: Key + Copy + Owned, Kind: Key + Copy + Owned> {
 
 Independence is Equal
 
-data Functions<Action: Key + Copy + Owned, Kind: Key + Copy + Owned> {
-  kind_of: fn(Action) -> Kind,
-  rule: fn(Kind, Kind) -> Bool,
-  // A function is exact if any that's `==` to it surely gives the same answers. That isn't so of
-  // every function, since one may tell 0.0 from -0.0, or go by the order of a Map.
-  is_kind_of_exact: Bool,
-  is_rule_exact: Bool,
-}
-
-// A function is shown with "…" for each argument that it stores.
-fn stores_nothing(shown: Str) -> Bool { not shown.contains("…") }
-
 // Declares that the kinds in each pair are independent, in either order, and that no others are.
 // To let two actions of one kind swap, pair that kind with itself.
 pub fn Independence.of_pairs(
@@ -37,11 +25,7 @@ pub fn Independence.of_pairs(
     }
   }
 
-  rule = is_listed(Pairs.of(pairs), _, _)
-  is_kind_of_exact = stores_nothing("{kind_of}")
-  Independence {
-    functions: Frozen.of(Functions { kind_of, rule, is_kind_of_exact, is_rule_exact: true }),
-  }
+  Independence { functions: Frozen.of(Functions.of_pairs(kind_of, Pairs.of(pairs))) }
 }
 
 // Declares that two kinds are independent if the rule holds of them in both orders. So a one-sided
@@ -61,10 +45,7 @@ pub fn Independence.of_rule(
     }
   }
 
-  (is_kind_of_exact, is_rule_exact) = (stores_nothing("{kind_of}"), stores_nothing("{rule}"))
-  Independence {
-    functions: Frozen.of(Functions { kind_of, rule, is_kind_of_exact, is_rule_exact }),
-  }
+  Independence { functions: Frozen.of(Functions.of_rule(kind_of, rule)) }
 }
 
 // Pass this as `kind_of` when each action is a kind of its own.
