@@ -11,6 +11,10 @@ type Functions<Action: Key + Copy + Owned, Kind: Key + Copy + Owned> {
   is_kind_of_exact: Bool,
   is_rule_exact: Bool,
 }
+  claim if @is_kind_of_exact { is_bare("{@kind_of}") }
+  claim if @is_rule_exact {
+    is_bare("{@rule}") or any pairs: Pairs<Kind> { @rule == pairs.into_rule() }
+  }
 
 Functions is Equal
 
@@ -19,7 +23,7 @@ fn Functions.of_pairs(
   take pairs: Pairs<Kind>,
 ) -> Functions<Action, Kind> {
   is_kind_of_exact = stores_nothing("{kind_of}")
-  Functions { kind_of, rule: is_listed(pairs, _, _), is_kind_of_exact, is_rule_exact: true }
+  Functions { kind_of, rule: pairs.into_rule(), is_kind_of_exact, is_rule_exact: true }
 }
 
 fn Functions.of_rule(
@@ -36,9 +40,19 @@ fn stores_nothing(shown: Str) -> Bool { not shown.contains("…") }
 
 // Even if a NaN is in one of the two functions, the other may surely be the same.
 fn Independence.shares_kind_of(self, other: Independence<Action, Kind>) -> Bool {
+  claim if result and @bare_functions_agree(other) {
+    every action: Action { @kind(action) == other.kind(action) }
+  }
+
   @functions.is_kind_of_exact and @functions.kind_of == other.functions.kind_of
 }
 
 fn Independence.shares_rule(self, other: Independence<Action, Kind>) -> Bool {
+  claim if result and @bare_functions_agree(other) {
+    every a: Kind {
+      every b: Kind { @independent_kinds(a, b) == other.independent_kinds(a, b) }
+    }
+  }
+
   @functions.is_rule_exact and @functions.rule == other.functions.rule
 }

@@ -384,17 +384,24 @@ spec fn Independence.swaps_alike(
   other: Independence<Action, Kind>,
   actions: [Action],
 ) -> Bool {
-  not @shared_functions_agree(other) or every a in actions {
+  not @bare_functions_agree(other) or every a in actions {
     every b in actions { @independent(a, b) == other.independent(a, b) }
   }
 }
 
-// This always holds, since a shared function has the same name, and stores nothing or equal pairs.
-// But a proof can't see into a stored function, so the claims take it as given.
-spec fn Independence.shared_functions_agree(self, other: Independence<Action, Kind>) -> Bool {
-  (not @shares_kind_of(other) or every x: Action { @kind(x) == other.kind(x) })
-    and (not @shares_rule(other) or every a: Kind {
-      every b: Kind { @independent_kinds(a, b) == other.independent_kinds(a, b) }
+// Whether a function that prints like this stores no arguments.
+spec fn is_bare(shown: Str) -> Bool { not shown.contains("…") }
+
+// Two equal functions that store no arguments are the same function. That's a rule of Stet, so this
+// holds whatever the package does. But the prover doesn't know it, so the claims take it as given.
+spec fn Independence.bare_functions_agree(self, other: Independence<Action, Kind>) -> Bool {
+  opaque
+  (ours, theirs) = (@functions, other.functions)
+  (if is_bare("{ours.kind_of}") and ours.kind_of == theirs.kind_of {
+    identical(ours.kind_of, theirs.kind_of)
+  })
+    and (if is_bare("{ours.rule}") and ours.rule == theirs.rule {
+      identical(ours.rule, theirs.rule)
     })
 }
 
