@@ -12,9 +12,7 @@ type Functions<Action: Key + Copy + Owned, Kind: Key + Copy + Owned> {
   is_rule_exact: Bool,
 }
   claim if @is_kind_of_exact { is_bare("{@kind_of}") }
-  claim if @is_rule_exact {
-    is_bare("{@rule}") or any pairs: Pairs<Kind> { @rule == pairs.into_rule() }
-  }
+  claim if @is_rule_exact { is_bare("{@rule}") or is_exact(Rule { holds: @rule }) }
 
 Functions is Equal
 
@@ -23,7 +21,7 @@ fn Functions.of_pairs(
   take pairs: Pairs<Kind>,
 ) -> Functions<Action, Kind> {
   is_kind_of_exact = stores_nothing("{kind_of}")
-  Functions { kind_of, rule: pairs.into_rule(), is_kind_of_exact, is_rule_exact: true }
+  Functions { kind_of, rule: is_listed(pairs, _, _), is_kind_of_exact, is_rule_exact: true }
 }
 
 fn Functions.of_rule(

@@ -392,6 +392,17 @@ spec fn Independence.swaps_alike(
 // Whether a function that prints like this stores no arguments.
 spec fn is_bare(shown: Str) -> Bool { not shown.contains("…") }
 
+spec data Rule<Kind: Key + Copy + Owned> { holds: fn(Kind, Kind) -> Bool }
+
+// Whether every rule that's `==` to this one gives the same answers.
+spec fn is_exact<Kind: Key + Copy + Owned>(rule: Rule<Kind>) -> Bool {
+  every other: Rule<Kind> {
+    every pair: (Kind, Kind) {
+      if rule.holds == other.holds { rule.holds(pair.0, pair.1) == other.holds(pair.0, pair.1) }
+    }
+  }
+}
+
 // Two equal functions that store no arguments are the same function. That's a rule of Stet, so this
 // holds whatever the package does. But the prover doesn't know it, so the claims take it as given.
 spec fn Independence.bare_functions_agree(self, other: Independence<Action, Kind>) -> Bool {

@@ -30,8 +30,6 @@ Pairs<Kind> is Equal {
   }
 }
 
-fn Pairs.into_rule(take self) -> fn(Kind, Kind) -> Bool { is_listed(self, _, _) }
-
 fn is_listed<Kind: Key + Copy + Owned>(pairs: Pairs<Kind>, a: Kind, b: Kind) -> Bool {
   pairs.both_ways.has((a, b))
 }
