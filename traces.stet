@@ -12,7 +12,7 @@ must only panic explicitly
 
 part src/meaning, src/independence, src/pairs, src/mixing, src/doubts, src/exactness
 part src/contents, src/remainder, src/overlap, src/rounds, src/translate
-part src/split, src/replicas, src/camps, src/clashes
+part src/split, src/merge, src/branches, src/camps, src/clashes, src/settle
 part proofs/swaps, proofs/leading, proofs/remainder, proofs/overlap, proofs/mixing
 part proofs/prefixes, proofs/extensions, proofs/rounds, proofs/canonical, proofs/ties
 part proofs/conflicts, proofs/split, proofs/merge, proofs/merge_laws, proofs/settle_laws
