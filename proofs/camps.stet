@@ -66,18 +66,6 @@ proof fn Independence.in_both_is_greatest(self, u: [Action], v: [Action], rival:
   }
 }
 
-proof fn Independence.prefix_lacks(self, prefix: [Action], whole: [Action], x: Action) {
-  require @is_prefix(prefix, whole), not whole.has(x)
-  claim without_first(whole, x) == whole, without_first(prefix, x) == prefix
-
-  rest = without_each(whole, prefix)
-  @split_at_prefix(prefix, whole)
-  @same_leaders(whole, prefix + rest, x)
-  @symmetric(whole, prefix + rest)
-  one_copy_fewer(whole, x, x)
-  one_copy_fewer(prefix, x, x)
-}
-
 proof fn Independence.in_both_begins_both(self, u: [Action], v: [Action]) {
   require @compatible(u, v)
   decreases u.size

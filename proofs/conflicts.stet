@@ -13,59 +13,6 @@ pub proof fn Independence.compatible_by(self, whole: [Action], u: [Action], v: [
   claim @compatible(u, v), @compatible(v, u)
 }
 
-// Whether a single action is compatible with a sequence.
-spec fn Independence.admits(self, u: [Action], x: Action) -> Bool {
-  @can_lead(u, x) or @can_pass(u, x)
-}
-
-proof fn Independence.prefix_past_leader(self, u: [Action], whole: [Action], x: Action) {
-  require @can_lead(whole, x)
-  claim @is_prefix(u, whole)
-    == (@admits(u, x) and @is_prefix(without_first(u, x), without_first(whole, x)))
-
-  if @is_prefix(u, whole) {
-    rest = without_each(whole, u)
-    @split_at_prefix(u, whole)
-    @same_leaders(whole, u + rest, x)
-    @leads_joined(u, rest, x)
-    @prefix_without(u, whole, x)
-  } else if @admits(u, x) and @is_prefix(without_first(u, x), without_first(whole, x)) {
-    @prefix_by_leader(x, without_first(u, x), whole)
-    @prefix_of_admitted(u, x)
-    @prefix_of_prefix(u, [x] + without_first(u, x), whole)
-  }
-}
-
-proof fn Independence.prefix_without(self, u: [Action], whole: [Action], x: Action) {
-  require @is_prefix(u, whole)
-  claim @is_prefix(without_first(u, x), without_first(whole, x))
-
-  rest = without_each(whole, u)
-  @split_at_prefix(u, whole)
-  @same_leaders(whole, u + rest, x)
-  without_first_joined(u, rest, x)
-  if u.has(x) {
-    @prefix_by(without_first(whole, x), without_first(u, x), rest)
-  } else {
-    without_first_joined(u, [], x)
-    @prefix_by(without_first(whole, x), u, without_first(rest, x))
-  }
-}
-
-proof fn Independence.prefix_of_admitted(self, u: [Action], x: Action) {
-  require @admits(u, x)
-  claim @is_prefix(u, [x] + without_first(u, x))
-
-  if @can_lead(u, x) {
-    @move_to_front(u, x)
-    @symmetric(u, [x] + without_first(u, x))
-    @prefix_by([x] + without_first(u, x), u, [])
-  } else {
-    without_first_joined(u, [], x)
-    @move_past(u, x)
-  }
-}
-
 proof fn Independence.combined_is_between(self, u: [Action], v: [Action], whole: [Action]) {
   require @extends_both(whole, u, v)
   decreases u.size

@@ -95,26 +95,6 @@ proof fn Independence.extension_is_least(
   }
 }
 
-proof fn Independence.cancel_shared(
-  self,
-  prefix: [Action],
-  shared: [Action],
-  rest: [Action],
-  whole: [Action],
-) {
-  require @equivalent(prefix, shared + rest), @is_prefix(prefix, whole)
-
-  after_shared = without_each(whole, shared)
-  claim @equivalent(shared + after_shared, whole), @is_prefix(rest, after_shared)
-
-  @reorder_prefix(prefix, shared + rest, whole)
-  @split_at_prefix(shared + rest, whole)
-  @prefix_by(whole, shared, rest + without_each(whole, shared + rest))
-  @symmetric(whole, shared + after_shared)
-  @reorder_whole(shared + rest, whole, shared + after_shared)
-  @prefix_after(shared, rest, after_shared)
-}
-
 proof fn Independence.rests_decide_extension(
   self,
   left: [Action],

@@ -158,3 +158,22 @@ pub proof fn Independence.cancel(self, prefix: [Action], u: [Action], v: [Action
     @cancel(prefix[1..], u, v)
   }
 }
+
+proof fn Independence.same_rest(
+  self,
+  u: [Action],
+  u_kept: [Action],
+  u_rest: [Action],
+  v: [Action],
+  v_kept: [Action],
+  v_rest: [Action],
+) {
+  require @equivalent(u, u_kept + u_rest), @equivalent(v, v_kept + v_rest)
+  require @equivalent(u, v), @equivalent(u_kept, v_kept)
+  claim @equivalent(u_rest, v_rest)
+
+  @symmetric(u, u_kept + u_rest)
+  @transitive(u_kept + u_rest, u, v)
+  @append(v_kept, u_kept, v_rest)
+  @cancel(u_kept, u_rest, v_rest)
+}

@@ -184,25 +184,6 @@ proof fn Independence.same_kept(
   @same_rest(u, u_kept, u_rest, v, v_kept, v_rest)
 }
 
-proof fn Independence.same_rest(
-  self,
-  u: [Action],
-  u_kept: [Action],
-  u_rest: [Action],
-  v: [Action],
-  v_kept: [Action],
-  v_rest: [Action],
-) {
-  require @equivalent(u, u_kept + u_rest), @equivalent(v, v_kept + v_rest)
-  require @equivalent(u, v), @equivalent(u_kept, v_kept)
-  claim @equivalent(u_rest, v_rest)
-
-  @symmetric(u, u_kept + u_rest)
-  @transitive(u_kept + u_rest, u, v)
-  @append(v_kept, u_kept, v_rest)
-  @cancel(u_kept, u_rest, v_rest)
-}
-
 pub proof fn Independence.same_held_back(
   self,
   u: [List<Action>],

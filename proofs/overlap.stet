@@ -79,3 +79,87 @@ proof fn Independence.equivalent_if_all_shared(
     if left_rest.size > 0 { @same_leaders(left_rest, right_rest, left_rest[0]) }
   }
 }
+
+// An overlap's shared part is the greatest common prefix.
+proof fn Independence.shared_is_greatest(
+  self,
+  left: [Action],
+  right: [Action],
+  overlap: Overlap<Action>,
+) {
+  require @is_overlap(left, right, overlap)
+  claim @begins_both(overlap.shared, left, right)
+  claim every rival: Sequence<Action> {
+    if @begins_both(rival.actions, left, right) { @is_prefix(rival.actions, overlap.shared) }
+  } by {
+    @reorder_whole(rival.actions, left, overlap.shared + overlap.left_rest)
+
+    // The rival has to begin both reordered sequences.
+    @reorder_whole(rival.actions, right, overlap.shared + overlap.right_rest)
+    @prefix_is_shared(rival.actions, overlap.shared, overlap.left_rest, overlap.right_rest)
+  }
+
+  @prefix_by(left, overlap.shared, overlap.left_rest)
+  @prefix_by(right, overlap.shared, overlap.right_rest)  // Each rest is its side's witness.
+}
+
+// The first action of a common prefix can't lead both rests, so it leads the shared part.
+proof fn Independence.prefix_is_shared(
+  self,
+  prefix: [Action],
+  shared: [Action],
+  u: [Action],
+  v: [Action],
+) {
+  require @diverge(u, v), @begins_both(prefix, shared + u, shared + v)
+  decreases prefix.size
+  claim @is_prefix(prefix, shared)
+
+  @empty_prefix(shared)
+  if prefix.first() is some(x) {
+    @prefix_by_leader(x, prefix[1..], shared + u)
+    @prefix_by_leader(x, prefix[1..], shared + v)
+    @leads_joined(shared, u, x)
+    @leads_joined(shared, v, x)
+    without_first_joined(shared, u, x)
+    without_first_joined(shared, v, x)
+    @prefix_is_shared(prefix[1..], without_first(shared, x), u, v)
+    @prefix_by_leader(x, prefix[1..], shared)
+  }
+}
+
+proof fn Independence.prefix_if_all_shared(
+  self,
+  left: [Action],
+  right: [Action],
+  overlap: Overlap<Action>,
+) {
+  require @is_overlap(left, right, overlap)
+  claim @is_prefix(left, right) == (overlap.left_rest.size == 0)
+  claim if overlap.left_rest.size == 0 { @equivalent(left + overlap.right_rest, right) }
+
+  Overlap { shared, left_rest, right_rest } = overlap
+  if left_rest.size == 0 {
+    @append(left, shared, right_rest)
+    @symmetric(right, shared + right_rest)
+    @prefix_by(right, left, right_rest)
+  } else if @is_prefix(left, right) {
+    @reorder_prefix(left, shared + left_rest, right)
+    @reorder_whole(shared + left_rest, right, shared + right_rest)
+    @prefix_after(shared, left_rest, right_rest)
+    @prefix_by_leader(left_rest[0], left_rest[1..], right_rest)
+  }
+}
+
+proof fn Independence.prefix_diverges(self, prefix: [Action], u: [Action], v: [Action]) {
+  require @is_prefix(prefix, u), @diverge(u, v)
+  claim @diverge(v, prefix), @diverge(prefix, v)
+
+  @split_at_prefix(prefix, u)
+  prove every x: Action {
+    if @can_lead(prefix, x) { @can_lead(u, x) }
+  } by {
+    @same_leaders(u, prefix + without_each(u, prefix), x)
+    @leads_joined(prefix, without_each(u, prefix), x)
+  }
+}

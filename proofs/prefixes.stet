@@ -1,6 +1,6 @@
 part of traces
 
-// An overlap's shared part is the greatest common prefix.
+// What holds of prefixes, and what happens to one when an action is added or removed.
 
 // Removes each action of a prefix in turn. It names the rest that `is_prefix` says exists.
 spec fn without_each<Action: Key + Copy + Owned>(whole: [Action], prefix: [Action]) -> [Action] {
@@ -42,20 +42,6 @@ proof fn Independence.split_at_prefix(self, prefix: [Action], whole: [Action]) {
     @rest_is_unique(whole, prefix, rest.actions)
     @replace_rest(whole, prefix, rest.actions, named)
   }
-}
-
-proof fn Independence.replace_rest(
-  self,
-  whole: [Action],
-  prefix: [Action],
-  u: [Action],
-  v: [Action],
-) {
-  require @equivalent(whole, prefix + u), @equivalent(u, v)
-  claim @equivalent(whole, prefix + v)
-
-  @prepend(prefix, u, v)
-  @transitive(whole, prefix + u, prefix + v)
 }
 
 // Being a prefix doesn't depend on the order that either sequence is given in.
@@ -120,73 +106,30 @@ proof fn Independence.prefix_by_leader(self, x: Action, rest: [Action], whole: [
   }
 }
 
-// The first action of a common prefix can't lead both rests, so it leads the shared part.
-proof fn Independence.prefix_is_shared(
+proof fn Independence.grow_prefix(
   self,
+  whole: [Action],
   prefix: [Action],
-  shared: [Action],
-  u: [Action],
-  v: [Action],
+  rest: [Action],
+  x: Action,
 ) {
-  require @diverge(u, v), @begins_both(prefix, shared + u, shared + v)
-  decreases prefix.size
-  claim @is_prefix(prefix, shared)
+  require @equivalent(whole, prefix + rest)
+  claim @is_prefix(prefix + [x], whole) == @can_lead(rest, x)
 
-  @empty_prefix(shared)
-  if prefix.first() is some(x) {
-    @prefix_by_leader(x, prefix[1..], shared + u)
-    @prefix_by_leader(x, prefix[1..], shared + v)
-    @leads_joined(shared, u, x)
-    @leads_joined(shared, v, x)
-    without_first_joined(shared, u, x)
-    without_first_joined(shared, v, x)
-    @prefix_is_shared(prefix[1..], without_first(shared, x), u, v)
-    @prefix_by_leader(x, prefix[1..], shared)
-  }
+  @prefix_after(prefix, [x], rest)
+  @prefix_by_leader(x, [], rest)
+  @empty_prefix(without_first(rest, x))
 }
 
-proof fn Independence.shared_is_greatest(
-  self,
-  left: [Action],
-  right: [Action],
-  overlap: Overlap<Action>,
-) {
-  require @is_overlap(left, right, overlap)
-  claim @begins_both(overlap.shared, left, right)
-  claim every rival: Sequence<Action> {
-    if @begins_both(rival.actions, left, right) { @is_prefix(rival.actions, overlap.shared) }
-  } by {
-    @reorder_whole(rival.actions, left, overlap.shared + overlap.left_rest)
+proof fn Independence.removing_leader(self, log: [Action], x: Action) {
+  rest = without_first(log, x)
+  claim @is_prefix([x], log) == @can_lead(log, x)
+  claim if @can_lead(log, x) { @equivalent([x] + rest, log) and rest.size == log.size - 1 }
 
-    // The rival has to begin both reordered sequences.
-    @reorder_whole(rival.actions, right, overlap.shared + overlap.right_rest)
-    @prefix_is_shared(rival.actions, overlap.shared, overlap.left_rest, overlap.right_rest)
-  }
-
-  @prefix_by(left, overlap.shared, overlap.left_rest)
-  @prefix_by(right, overlap.shared, overlap.right_rest)  // Each rest is its side's witness.
-}
-
-proof fn Independence.prefix_if_all_shared(
-  self,
-  left: [Action],
-  right: [Action],
-  overlap: Overlap<Action>,
-) {
-  require @is_overlap(left, right, overlap)
-  claim @is_prefix(left, right) == (overlap.left_rest.size == 0)
-  claim if overlap.left_rest.size == 0 { @equivalent(left + overlap.right_rest, right) }
-
-  Overlap { shared, left_rest, right_rest } = overlap
-  if left_rest.size == 0 {
-    @append(left, shared, right_rest)
-    @symmetric(right, shared + right_rest)
-    @prefix_by(right, left, right_rest)
-  } else if @is_prefix(left, right) {
-    @reorder_prefix(left, shared + left_rest, right)
-    @reorder_whole(shared + left_rest, right, shared + right_rest)
-    @prefix_after(shared, left_rest, right_rest)
-    @prefix_by_leader(left_rest[0], left_rest[1..], right_rest)
+  @grow_prefix(log, [], log, x)
+  if @can_lead(log, x) {
+    @move_to_front(log, x)
+    @symmetric(log, [x] + rest)
   }
 }
 
@@ -229,4 +172,89 @@ pub proof fn Independence.prefix_of_prefix(self, u: [Action], v: [Action], w: [A
   @split_at_prefix(u, v)
   @reorder_prefix(v, u + middle, w)
   @prefix_by(w, u, middle + without_each(w, u + middle))
+}
+
+proof fn Independence.cancel_shared(
+  self,
+  prefix: [Action],
+  shared: [Action],
+  rest: [Action],
+  whole: [Action],
+) {
+  require @equivalent(prefix, shared + rest), @is_prefix(prefix, whole)
+
+  after_shared = without_each(whole, shared)
+  claim @equivalent(shared + after_shared, whole), @is_prefix(rest, after_shared)
+
+  @reorder_prefix(prefix, shared + rest, whole)
+  @split_at_prefix(shared + rest, whole)
+  @prefix_by(whole, shared, rest + without_each(whole, shared + rest))
+  @symmetric(whole, shared + after_shared)
+  @reorder_whole(shared + rest, whole, shared + after_shared)
+  @prefix_after(shared, rest, after_shared)
+}
+
+// Whether a single action is compatible with a sequence.
+spec fn Independence.admits(self, u: [Action], x: Action) -> Bool {
+  @can_lead(u, x) or @can_pass(u, x)
+}
+
+proof fn Independence.prefix_past_leader(self, u: [Action], whole: [Action], x: Action) {
+  require @can_lead(whole, x)
+  claim @is_prefix(u, whole)
+    == (@admits(u, x) and @is_prefix(without_first(u, x), without_first(whole, x)))
+
+  if @is_prefix(u, whole) {
+    rest = without_each(whole, u)
+    @split_at_prefix(u, whole)
+    @same_leaders(whole, u + rest, x)
+    @leads_joined(u, rest, x)
+    @prefix_without(u, whole, x)
+  } else if @admits(u, x) and @is_prefix(without_first(u, x), without_first(whole, x)) {
+    @prefix_by_leader(x, without_first(u, x), whole)
+    @prefix_of_admitted(u, x)
+    @prefix_of_prefix(u, [x] + without_first(u, x), whole)
+  }
+}
+
+proof fn Independence.prefix_without(self, u: [Action], whole: [Action], x: Action) {
+  require @is_prefix(u, whole)
+  claim @is_prefix(without_first(u, x), without_first(whole, x))
+
+  rest = without_each(whole, u)
+  @split_at_prefix(u, whole)
+  @same_leaders(whole, u + rest, x)
+  without_first_joined(u, rest, x)
+  if u.has(x) {
+    @prefix_by(without_first(whole, x), without_first(u, x), rest)
+  } else {
+    without_first_joined(u, [], x)
+    @prefix_by(without_first(whole, x), u, without_first(rest, x))
+  }
+}
+
+proof fn Independence.prefix_of_admitted(self, u: [Action], x: Action) {
+  require @admits(u, x)
+  claim @is_prefix(u, [x] + without_first(u, x))
+
+  if @can_lead(u, x) {
+    @move_to_front(u, x)
+    @symmetric(u, [x] + without_first(u, x))
+    @prefix_by([x] + without_first(u, x), u, [])
+  } else {
+    without_first_joined(u, [], x)
+    @move_past(u, x)
+  }
+}
+
+proof fn Independence.prefix_lacks(self, prefix: [Action], whole: [Action], x: Action) {
+  require @is_prefix(prefix, whole), not whole.has(x)
+  claim without_first(whole, x) == whole, without_first(prefix, x) == prefix
+
+  rest = without_each(whole, prefix)
+  @split_at_prefix(prefix, whole)
+  @same_leaders(whole, prefix + rest, x)
+  @symmetric(whole, prefix + rest)
+  one_copy_fewer(whole, x, x)
+  one_copy_fewer(prefix, x, x)
 }

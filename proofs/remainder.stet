@@ -105,15 +105,3 @@ proof fn remove_kept<Action: Key + Copy + Owned>(
     without_first_joined(kept(sequence, is_removed, end - 1), [sequence[end - 1]], x)
   }
 }
-
-proof fn Independence.removing_leader(self, log: [Action], x: Action) {
-  rest = without_first(log, x)
-  claim @is_prefix([x], log) == @can_lead(log, x)
-  claim if @can_lead(log, x) { @equivalent([x] + rest, log) and rest.size == log.size - 1 }
-
-  @grow_prefix(log, [], log, x)
-  if @can_lead(log, x) {
-    @move_to_front(log, x)
-    @symmetric(log, [x] + rest)
-  }
-}

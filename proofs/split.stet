@@ -27,34 +27,6 @@ proof fn Independence.still_blocked(self, blocker: [Action], blocked: [Action], 
   }
 }
 
-proof fn Independence.prefix_diverges(self, prefix: [Action], u: [Action], v: [Action]) {
-  require @is_prefix(prefix, u), @diverge(u, v)
-  claim @diverge(v, prefix), @diverge(prefix, v)
-
-  @split_at_prefix(prefix, u)
-  prove every x: Action {
-    if @can_lead(prefix, x) { @can_lead(u, x) }
-  } by {
-    @same_leaders(u, prefix + without_each(u, prefix), x)
-    @leads_joined(prefix, without_each(u, prefix), x)
-  }
-}
-
-proof fn Independence.grow_prefix(
-  self,
-  whole: [Action],
-  prefix: [Action],
-  rest: [Action],
-  x: Action,
-) {
-  require @equivalent(whole, prefix + rest)
-  claim @is_prefix(prefix + [x], whole) == @can_lead(rest, x)
-
-  @prefix_after(prefix, [x], rest)
-  @prefix_by_leader(x, [], rest)
-  @empty_prefix(without_first(rest, x))
-}
-
 proof fn Independence.split_is_greatest(
   self,
   log: [Action],

@@ -1,6 +1,7 @@
 part of traces
 
 // Being equivalent is reflexive, symmetric and transitive, and joining sequences preserves it.
+// Equivalent sequences have the same actions.
 
 proof fn Independence.reached_by(self, u: [Action], positions: [Int]) {
   claim @equivalent(u, @after_swaps(u, positions))
@@ -107,4 +108,47 @@ pub proof fn Independence.append(self, u: [Action], v: [Action], after: [Action]
   claim @equivalent(u + after, v + after)
 
   @surround([], u, v, after)
+}
+
+proof fn Independence.replace_rest(
+  self,
+  whole: [Action],
+  prefix: [Action],
+  u: [Action],
+  v: [Action],
+) {
+  require @equivalent(whole, prefix + u), @equivalent(u, v)
+  claim @equivalent(whole, prefix + v)
+
+  @prepend(prefix, u, v)
+  @transitive(whole, prefix + u, prefix + v)
+}
+
+proof fn Independence.join_equivalent(self, u: [List<Action>], v: [List<Action>]) {
+  require @each_equivalent(u, v)
+  claim @equivalent(flattened(u), flattened(v))
+
+  last = u.size - 1
+  if last >= 0 {
+    @join_equivalent(u[..last], v[..last])
+    @append(flattened(u[..last]), flattened(v[..last]), u[last])
+    @replace_rest(flattened(u), flattened(v[..last]), u[last], v[last])
+  }
+}
+
+proof fn Independence.swaps_keep_actions(self, u: [Action], positions: [Int]) {
+  claim is_permutation(@after_swaps(u, positions), u)
+
+  if positions.size > 0 { @swaps_keep_actions(u, positions[..positions.size - 1]) }
+}
+
+proof fn Independence.same_actions(self, u: [Action], v: [Action]) {
+  require @equivalent(u, v)
+  claim is_permutation(v, u)
+
+  prove every swaps: Swaps {
+    if @after_swaps(u, swaps.positions) == v { is_permutation(v, u) }
+  } by {
+    @swaps_keep_actions(u, swaps.positions)
+  }
 }

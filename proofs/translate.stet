@@ -52,23 +52,6 @@ proof fn Independence.translated_rounds_replay<Action: Key + Copy + Owned, Kind:
   @same_actions(sequence, order.actions)
 }
 
-proof fn Independence.swaps_keep_actions(self, u: [Action], positions: [Int]) {
-  claim is_permutation(@after_swaps(u, positions), u)
-
-  if positions.size > 0 { @swaps_keep_actions(u, positions[..positions.size - 1]) }
-}
-
-proof fn Independence.same_actions(self, u: [Action], v: [Action]) {
-  require @equivalent(u, v)
-  claim is_permutation(v, u)
-
-  prove every swaps: Swaps {
-    if @after_swaps(u, swaps.positions) == v { is_permutation(v, u) }
-  } by {
-    @swaps_keep_actions(u, swaps.positions)
-  }
-}
-
 proof fn Independence.translated_ties_are_found<Action: Key + Copy + Owned, Kind: Key + Copy + Owned, NewAction: Key + Copy + Owned, NewKind: Key + Copy + Owned, SortKey: Ordered>(
   self,
   sequence: [Action],

@@ -24,18 +24,6 @@ proof fn Independence.reorder_ties<Action: Key + Copy + Owned, Kind: Key + Copy 
   }
 }
 
-proof fn Independence.join_equivalent(self, u: [List<Action>], v: [List<Action>]) {
-  require @each_equivalent(u, v)
-  claim @equivalent(flattened(u), flattened(v))
-
-  last = u.size - 1
-  if last >= 0 {
-    @join_equivalent(u[..last], v[..last])
-    @append(flattened(u[..last]), flattened(v[..last]), u[last])
-    @replace_rest(flattened(u), flattened(v[..last]), u[last], v[last])
-  }
-}
-
 pub proof fn Independence.same_translated_ties<Action: Key + Copy + Owned, Kind: Key + Copy + Owned, NewAction: Key + Copy + Owned, NewKind: Key + Copy + Owned, SortKey: Ordered>(
   self,
   u: [Action],
