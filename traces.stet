@@ -16,7 +16,8 @@ part src/split, src/merge, src/branches, src/camps, src/clashes, src/settle
 part proofs/swaps, proofs/leading, proofs/remainder, proofs/overlap, proofs/mixing
 part proofs/prefixes, proofs/extensions, proofs/rounds, proofs/canonical, proofs/ties
 part proofs/conflicts, proofs/split, proofs/merge, proofs/merge_laws, proofs/settle_laws
-part proofs/copies, proofs/camps, proofs/clashes, proofs/translate, proofs/translate_laws
+part proofs/copies, proofs/in_both, proofs/camps, proofs/clashes
+part proofs/translate, proofs/translate_laws
 
 Trace<Action, Kind> is Equal {
   fn equals(self, other: Self) -> Bool {

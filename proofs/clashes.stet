@@ -84,45 +84,6 @@ spec fn Independence.are_of_kind(
   }
 }
 
-proof fn Independence.first_round_passes(self, earlier: [Action], x: Action) {
-  claim (@round_after(earlier, @kind(x)) == 0) == @can_pass(earlier, x)
-
-  if earlier.size > 0 { @first_round_passes(earlier[..earlier.size - 1], x) }
-}
-
-proof fn Independence.leaders_are_first(self, log: [Action], x: Action) {
-  claim @in_round(log, 0).has(x) == @can_lead(log, x)
-
-  if log.last() is some(last) {
-    earlier = log[..log.size - 1]
-    @leaders_are_first(earlier, x)
-    @first_round_passes(earlier, last)
-    @leads_joined(earlier, [last], x)
-  }
-}
-
-// A log starts with just the actions of its first round.
-pub proof fn Independence.first_round_leads(
-  self,
-  log: [Action],
-  rounds: [List<Action>],
-  x: Action,
-) {
-  require @are_rounds(log, rounds)
-  claim first_round(rounds).has(x) == @is_prefix([x], log)
-
-  @leaders_are_first(log, x)
-  @grow_prefix(log, [], log, x)
-}
-
-proof fn Independence.admits_if_compatible(self, log: [Action], x: Action) {
-  claim @admits(log, x) == @compatible([x], log)
-
-  rest = without_first(log, x)
-  @compatible_by_leader(x, [], log)
-  @empty_prefix(rest)
-}
-
 // An action clashes with a part exactly when it conflicts with it.
 pub proof fn Independence.obstacle_is_conflict(
   self,

@@ -49,6 +49,18 @@ proof fn Independence.prefix_is_compatible(self, prefix: [Action], u: [Action], 
   @prefix_of_prefix(prefix, u, combined(u, v))
 }
 
+proof fn Independence.prefix_is_undisputed(
+  self,
+  prefix: [Action],
+  whole: [Action],
+  others: [List<Action>],
+) {
+  require @is_prefix(prefix, whole), @is_undisputed(whole, others)
+  claim every other in others { @compatible(prefix, other) } by {
+    @prefix_is_compatible(prefix, whole, other)
+  }
+}
+
 // Compatibility can be tested one action at a time.
 proof fn Independence.compatible_by_leader(self, x: Action, u: [Action], v: [Action]) {
   claim @compatible([x] + u, v) == (@admits(v, x) and @compatible(u, without_first(v, x)))
@@ -62,6 +74,14 @@ proof fn Independence.compatible_by_leader(self, x: Action, u: [Action], v: [Act
     // With x in front, what extends the shorter two extends these.
     @combined_extends_both(u, without_first(v, x))
   }
+}
+
+proof fn Independence.admits_if_compatible(self, log: [Action], x: Action) {
+  claim @admits(log, x) == @compatible([x], log)
+
+  rest = without_first(log, x)
+  @compatible_by_leader(x, [], log)
+  @empty_prefix(rest)
 }
 
 proof fn Independence.combined_is_compatible(self, u: [Action], v: [Action], w: [Action]) {
@@ -80,19 +100,6 @@ proof fn Independence.combined_is_compatible(self, u: [Action], v: [Action], w: 
 
     @combined_is_compatible(u[1..], without_first(v, x), without_first(w, x))
   }
-}
-
-pub proof fn Independence.extension_begins(
-  self,
-  whole: [Action],
-  u: [Action],
-  v: [Action],
-  rival: [Action],
-) {
-  require @is_common_extension(whole, u, v)
-  claim @extends_both(whole, u, v), @is_prefix(whole, rival) == @extends_both(rival, u, v)
-
-  if @is_prefix(whole, rival) { @prefix_of_prefix(u, whole, rival) }
 }
 
 pub proof fn Independence.extension_is_compatible(
@@ -128,26 +135,4 @@ pub proof fn Independence.compatible_after(self, shared: [Action], u: [Action], 
     @compatible_by_leader(x, shared[1..] + u, shared + v)
     @compatible_after(shared[1..], u, v)
   }
-}
-
-pub proof fn Independence.same_extension(
-  self,
-  first: [Action],
-  u: [Action],
-  v: [Action],
-  second: [Action],
-  same_u: [Action],
-  same_v: [Action],
-) {
-  require @is_common_extension(first, u, v), @is_common_extension(second, same_u, same_v)
-  require @equivalent(u, same_u), @equivalent(v, same_v)
-  claim @equivalent(first, second)
-
-  @extension_begins(first, u, v, second)
-  @extension_begins(second, same_u, same_v, first)
-  @same_prefixes(u, same_u, first)
-  @same_prefixes(v, same_v, first)
-  @same_prefixes(u, same_u, second)
-  @same_prefixes(v, same_v, second)
-  @antisymmetric(first, second)  // Each is the least, so it begins the other.
 }

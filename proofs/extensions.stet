@@ -111,3 +111,71 @@ proof fn Independence.rests_decide_extension(
   @extension_exists(left, right, shared, left_rest, right_rest)
   @extension_is_least(left, right, shared, left_rest, right_rest)
 }
+
+pub proof fn Independence.extension_begins(
+  self,
+  whole: [Action],
+  u: [Action],
+  v: [Action],
+  rival: [Action],
+) {
+  require @is_common_extension(whole, u, v)
+  claim @extends_both(whole, u, v), @is_prefix(whole, rival) == @extends_both(rival, u, v)
+
+  if @is_prefix(whole, rival) { @prefix_of_prefix(u, whole, rival) }
+}
+
+pub proof fn Independence.same_extension(
+  self,
+  first: [Action],
+  u: [Action],
+  v: [Action],
+  second: [Action],
+  same_u: [Action],
+  same_v: [Action],
+) {
+  require @is_common_extension(first, u, v), @is_common_extension(second, same_u, same_v)
+  require @equivalent(u, same_u), @equivalent(v, same_v)
+  claim @equivalent(first, second)
+
+  @extension_begins(first, u, v, second)
+  @extension_begins(second, same_u, same_v, first)
+  @same_prefixes(u, same_u, first)
+  @same_prefixes(v, same_v, first)
+  @same_prefixes(u, same_u, second)
+  @same_prefixes(v, same_v, second)
+  @antisymmetric(first, second)  // Each is the least, so it begins the other.
+}
+
+proof fn Independence.extension_past_leader(
+  self,
+  joined: [Action],
+  u: [Action],
+  v: [Action],
+  x: Action,
+) {
+  require @is_common_extension(joined, u, v), @can_lead(joined, x)
+  claim @is_common_extension(without_first(joined, x), without_first(u, x), without_first(v, x))
+  claim u.has(x) or v.has(x)
+
+  later = without_first(joined, x)
+  @prefix_past_leader(u, joined, x)
+  @prefix_past_leader(v, joined, x)
+  prove every rival: Sequence<Action> {
+    if @extends_both(rival.actions, without_first(u, x), without_first(v, x)) {
+      @is_prefix(later, rival.actions)
+    }
+  } by {
+    @prefix_past_leader(u, [x] + rival.actions, x)
+    @prefix_past_leader(v, [x] + rival.actions, x)
+    @prefix_without(joined, [x] + rival.actions, x)
+  }
+
+  // If neither had x, a shorter sequence would extend both.
+  if not u.has(x) and not v.has(x) {
+    one_copy_fewer(u, x, x)
+    one_copy_fewer(v, x, x)
+    one_copy_fewer(joined, x, x)
+    @split_at_prefix(joined, later)
+  }
+}

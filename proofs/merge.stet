@@ -124,20 +124,6 @@ proof fn Independence.keeps_after(
   @prefix_by(logs[at], shared + beginning, rest)
 }
 
-proof fn Independence.leader_is_disputed(
-  self,
-  log: [Action],
-  others: [List<Action>],
-  beginning: [Action],
-  rest: [Action],
-  x: Action,
-) {
-  require @keeps(log, others, beginning, rest), @can_lead(rest, x)
-  claim not @is_undisputed(beginning + [x], others), @is_prefix(beginning + [x], log)
-
-  @grow_prefix(log, beginning, rest, x)
-}
-
 proof fn Independence.least_after(
   self,
   shared: [Action],

@@ -59,18 +59,6 @@ proof fn Independence.split_is_greatest(
   @cut_is_greatest(log, [other], shared + added, blocked)
 }
 
-proof fn Independence.prefix_is_undisputed(
-  self,
-  prefix: [Action],
-  whole: [Action],
-  others: [List<Action>],
-) {
-  require @is_prefix(prefix, whole), @is_undisputed(whole, others)
-  claim every other in others { @compatible(prefix, other) } by {
-    @prefix_is_compatible(prefix, whole, other)
-  }
-}
-
 // Their common extension is an undisputed beginning too, so it can't add anything.
 proof fn Independence.rival_begins_cut(
   self,
@@ -134,4 +122,18 @@ proof fn Independence.begins_kept(
 
   @prefix_by(log, beginning, rest)
   if @is_prefix(rival, beginning) { @prefix_of_prefix(rival, beginning, log) }
+}
+
+proof fn Independence.leader_is_disputed(
+  self,
+  log: [Action],
+  others: [List<Action>],
+  beginning: [Action],
+  rest: [Action],
+  x: Action,
+) {
+  require @keeps(log, others, beginning, rest), @can_lead(rest, x)
+  claim not @is_undisputed(beginning + [x], others), @is_prefix(beginning + [x], log)
+
+  @grow_prefix(log, beginning, rest, x)
 }
