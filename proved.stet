@@ -194,6 +194,9 @@ pub fn key_suits_every_order(
   _ = right.actions_by(key)
 }
 
+// The next laws, as far as those on lists, say that a call on one trace or two gives the same
+// answer whichever of their orders they were made from.
+
 // A sequence, and another order that swaps can give it.
 pub data Reordered { original: List<Int>, swapped: List<Int> }
 
@@ -201,7 +204,6 @@ pub spec fn is_reordered(independence: Declaration, orders: Reordered) -> Bool {
   independence.equivalent(orders.original, orders.swapped)
 }
 
-// The remaining laws say that no answer depends on which order of a trace it was made from.
 pub fn size_and_push_ignore_order(independence: Declaration, log: Reordered, action: Int) -> Bool {
   claim if is_reordered(independence, log) { result }
 

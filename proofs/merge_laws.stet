@@ -213,11 +213,6 @@ pub proof fn Independence.same_held_back(
   }
 }
 
-pub proof fn Independence.same_histories_in_place(self, u: [List<Action>], v: [List<Action>]) {
-  require @each_equivalent(u, v)
-  claim @have_same_histories(u, v)
-}
-
 pub proof fn Independence.same_parts_in_place(
   self,
   u: [List<Action>],

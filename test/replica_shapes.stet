@@ -12,6 +12,7 @@ const scales = [Scale { replicas: 100, size: 800 }, Scale { replicas: 4000, size
 const reading = 9
 const barrier = -1
 
+// This uses `of_pairs`, since the prover can't prove that in a program that never calls it.
 fn declaration() -> Independence<Int, Int> {
   pairs = List.filled_by(100, n => (n / 10, n % 10)).filter(((a, b)) => a != b or a == reading)
   Independence.of_pairs(last_digit, pairs)

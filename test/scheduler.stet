@@ -26,6 +26,7 @@ type Dependence = within_kinds | none_at_all
 type Order = by_round | by_kind | by_kind_backward | at_random
 
 // The kinds are the digits, and -1 for an extra job.
+// This uses `of_pairs`, since the prover can't prove that in a program that never calls it.
 fn Dependence.declaration(self) -> Independence<Int, Int> {
   pairs = List.filled_by(121, n => (n / 11 - 1, n % 11 - 1))
   Independence.of_pairs(last_digit, pairs.filter(((a, b)) => self is :none_at_all or a != b))

@@ -4,6 +4,7 @@ import traces { Independence, itself }
 import ../support/limits { confirm_within }
 
 fn main() {
+  // This uses `of_pairs`, since the prover can't prove that in a program that never calls it.
   independence = Independence<Int, Int>.of_pairs(itself, [])
   confirm_within(10s, "concat", () => {
     var work = independence.trace([])

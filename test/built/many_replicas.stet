@@ -51,6 +51,8 @@ fn confirm_the_hundred(position: Size) {
 // Every read is in the first round of its held-back part, and clashes with just the write.
 fn confirm_readers(title: Str, reads_of: fn(Int) -> List<Int>) {
   Console.print("2,000 histories with {title}, and one write")
+
+  // This uses `of_pairs`, since the prover can't prove that in a program that never calls it.
   store = Independence<Int, Int>.of_pairs(last_digit, [(0, 0)])
   readers = List.filled_by(2000, h => store.trace(reads_of(h).map(n => 10 * n)))
   histories = placed(store.trace([1]), 0, readers)
