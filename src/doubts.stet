@@ -41,6 +41,13 @@ fn Independence.treats_list_alike(
   histories: [Trace<Action, Kind>],
 ) -> Bool {
   proved require every doubt in doubts { doubt.position < histories.size }
+  claim if result {
+    every doubt in doubts {
+      every other in histories {
+        @swaps_alike(doubt.theirs, other.some_order() + histories[doubt.position].some_order())
+      }
+    }
+  }
 
   @kinds_agree(doubts.filter(doubt => not @shares_kind_of(doubt.theirs)), histories)
     and @rules_agree(doubts.filter(doubt => not @shares_rule(doubt.theirs)), histories)

@@ -31,6 +31,15 @@ pub fn Trace.translate<Action: Key + Copy + Owned, Kind: Key + Copy + Owned, New
   }
 
   rounds = @unsorted_rounds().map(round => round.map(translation).sorted_by(key))
+  spec unsorted = @unsorted_rounds()
+
+  // Without this step, the proof takes a long search.
+  prove every n, round in rounds {
+    is_permutation(round, @independence.in_round(@some_order(), n).map(translation))
+  } by {
+    permutation_map(unsorted[n], @independence.in_round(@some_order(), n), translation)
+  }
+
   proof {
     @independence.translated_rounds_replay(@some_order(), translation, rounds, key)
     @independence.translated_ties_are_found(@some_order(), translation, independence, rounds, key)
