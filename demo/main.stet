@@ -86,4 +86,8 @@ fn compare_replicas() {
 fn main() {
   plan_breakfast()
   compare_replicas()
+
+  // This is only for the prover, which checks the calls that a program leaves out with Ints, and
+  // needs a declaration of those to do so. A program in another project doesn't need it.
+  _ = Independence<Int, Int>.of_pairs(itself, [])
 }

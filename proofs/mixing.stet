@@ -42,3 +42,15 @@ proof fn Independence.rules_alike_joined(
   require @rules_alike_between(other, of_u, of_u), @rules_alike_between(other, of_v, of_v)
   claim @rules_alike(other, u + v)
 }
+
+proof fn Independence.swaps_alike_by_parts(
+  self,
+  other: Independence<Action, Kind>,
+  u: [Action],
+  v: [Action],
+) {
+  require @shares_kind_of(other) or every action in u { @kind(action) == other.kind(action) }
+  require @shares_kind_of(other) or every action in v { @kind(action) == other.kind(action) }
+  require @shares_rule(other) or @rules_alike(other, u + v)
+  claim @swaps_alike(other, u + v)
+}

@@ -49,8 +49,25 @@ fn Independence.treats_list_alike(
     }
   }
 
-  @kinds_agree(doubts.filter(doubt => not @shares_kind_of(doubt.theirs)), histories)
+  are_alike = @kinds_agree(doubts.filter(doubt => not @shares_kind_of(doubt.theirs)), histories)
     and @rules_agree(doubts.filter(doubt => not @shares_rule(doubt.theirs)), histories)
+
+  // Without this step, the proof takes a long search in some programs.
+  proof if are_alike {
+    prove every doubt in doubts {
+      every other in histories {
+        @swaps_alike(doubt.theirs, other.some_order() + histories[doubt.position].some_order())
+      }
+    } by {
+      @swaps_alike_by_parts(
+        doubt.theirs,
+        other.some_order(),
+        histories[doubt.position].some_order(),
+      )
+    }
+  }
+
+  are_alike
 }
 
 // Each declaration is asked about an action once, however many histories have it.
