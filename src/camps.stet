@@ -4,7 +4,7 @@ part of traces
 // conflicts with it conflicts with one of them, so merging the camps keeps the same actions.
 
 // The camps of some of the branches, and the size of the longest.
-data Group<Action> { camps: List<List<Action>>, longest: Size }
+data Group<Action> { camps: List<List<Action>>, longest: Int }
 
 fn is_shorter<Action: Key + Copy + Owned>(a: Group<Action>, b: Group<Action>) -> Bool {
   a.longest < b.longest
