@@ -207,4 +207,8 @@ fn main() {
   confirm_each_shape(Independence.of_pairs(worker_of, pairs))
   confirm_replicas()
   confirm_blanking()
+
+  // This is only for the prover, which checks the calls that a program leaves out with Ints, and
+  // needs a declaration of those to do so.
+  _ = Independence<Int, Int>.of_pairs(itself, [])
 }
