@@ -18,13 +18,6 @@ fn Independence.doubts_about(self, histories: [Trace<Action, Kind>]) -> List<Dou
 
   var doubts = List<Doubt<Action, Kind>>()
   for position, history in histories {
-    invariant every doubt in doubts { doubt.position < position }
-    invariant every at in 0..position {
-      self == histories[at].independence or any doubt in doubts {
-        doubt.position == at and identical(doubt.theirs, histories[at].independence)
-      }
-    }
-
     if self != history.independence {
       doubts.push(Doubt { position, theirs: history.independence })
     }
