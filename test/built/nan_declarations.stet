@@ -118,7 +118,7 @@ fn Call.make(self, histories: [Trace<Int, Int>]) -> Int? {
 
 fn confirm_each_call(place: Place, shape: Shape) {
   // To notice a mix-up, each history's rule that stores a NaN has to be asked about each two kinds,
-  // and such a `kind_of` about every history's actions. See the open question in NOTES.md.
+  // and such a `kind_of` about every history's actions. README.md gives these costs.
   if shape is :of_many_kinds and place is :in_table | :in_rule { return }
   if shape is :all_in_conflict and place is :in_kind_of | :in_kind_of_pairs { return }
 
