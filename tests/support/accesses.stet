@@ -12,6 +12,8 @@ pub fn store() -> Independence<Text, Text> { Independence.of_rule(without_number
 
 // Spaces separate the actions of each history.
 pub fn histories(logs: [Str]) -> List<Trace<Text, Text>> {
+  require logs.all(log => log.words().all(word => word.starts_with("r") or word.starts_with("w")))
+
   logs.map(log => store().trace(log.words().map(word => "{word}")))
 }
 
